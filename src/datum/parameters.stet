@@ -1,11 +1,18 @@
 // The record of seven parameters, and the two conventions for the signs of its rotations.
 pub module
 
+import json { Json }
+
 // In `position_vector`, a positive rotation turns the station counterclockwise, as seen from the
 // tip of the axis. In `coordinate_frame` it turns the axes that way, so the station goes clockwise.
 pub table Convention | label: Str {
   position_vector    | "position-vector"
   coordinate_frame   | "coordinate-frame"
+}
+
+pub Convention is Json {
+  position_vector as "position-vector"
+  coordinate_frame as "coordinate-frame"
 }
 
 pub type Metres = Decimal(6)
