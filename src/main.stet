@@ -3,11 +3,21 @@ import cli
 import io
 import system
 import ./datum/parameters { Convention, Parameters }
+import ./datum/stations { Stations }
+import ./datum/transform { Transform }
+import ./formats/coordinate_file
 import ./formats/parameter_file
 
 // Fits, applies and converts seven-parameter datum transformations.
 type Command =
-  | convert(parameters: cli.File, ConvertOptions)  // rewrite a parameter file in another convention
+  // move the stations of a coordinate file to the target datum
+  | apply(parameters: cli.File, coordinates: cli.File, ApplyOptions)
+  // rewrite a parameter file in another convention
+  | convert(parameters: cli.File, ConvertOptions)
+
+data ApplyOptions {
+  out: cli.File?,  // the coordinate file to write, in place of standard output
+}
 
 data ConvertOptions {
   to: Convention,  // the convention to write
@@ -15,10 +25,11 @@ data ConvertOptions {
 }
 
 Command is cli.Cli
+ApplyOptions is cli.Cli { out as "-o --out FILE" }
 ConvertOptions is cli.Cli { to as "--to", out as "-o --out FILE" }
 
 // The ways that a run can fail. Each one holds the message for the user.
-type Failure = bad_input(Text) | write_failed(Text)
+type Failure = refused(Text) | bad_input(Text) | write_failed(Text)
 
 fn read_file(file: cli.File) -> List<u8> {
   io.read(file.path()) catch e { fail Failure.bad_input(e.unquoted()) }
@@ -29,6 +40,11 @@ fn read_parameters(file: cli.File) -> Parameters {
   parameter_file.decode(contents) catch e {
     fail Failure.bad_input("{file.text()}: {parameter_file.explain(contents, e)}")
   }
+}
+
+fn read_stations(file: cli.File) -> Stations {
+  contents = read_file(file)
+  coordinate_file.decode(contents) catch e { fail Failure.bad_input("{file.text()}: {e.message}") }
 }
 
 fn refuse_to_overwrite(input: cli.File, out: cli.File?) {
@@ -49,6 +65,18 @@ fn write(text: Str, out: cli.File?) {
   }
 }
 
+fn apply(parameters_file: cli.File, stations_file: cli.File, options: ApplyOptions) {
+  refuse_to_overwrite(parameters_file, options.out)
+  refuse_to_overwrite(stations_file, options.out)
+  record = read_parameters(parameters_file)
+  source = read_stations(stations_file)
+  target = Transform.of(record).apply_to_all(source) catch e {
+    fail Failure.refused("station {e.id} would be moved beyond the largest coordinate")
+  }
+
+  write(coordinate_file.encode(target), options.out)
+}
+
 fn convert(file: cli.File, options: ConvertOptions) {
   refuse_to_overwrite(file, options.out)
   record = read_parameters(file)
@@ -57,6 +85,8 @@ fn convert(file: cli.File, options: ConvertOptions) {
 
 fn run(command: Command) {
   match command {
+    :apply(parameters_file, stations_file, options) =>
+      apply(parameters_file, stations_file, options)
     :convert(file, options) => convert(file, options)
   }
 }
@@ -69,6 +99,7 @@ fn main() -> u8 {
   command = cli.read<Command>("datumfit", reject_repeats: true) catch e { return cli.report(e) }
   run(command) catch failure {
     return match failure {
+      :refused(message) => report_error(1, message)
       :bad_input(message) => report_error(2, message)
       :write_failed(message) => report_error(3, message)
     }

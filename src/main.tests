@@ -25,7 +25,11 @@ fn with_tool(scene: fn()) {
   scenarios.run(
     main,
     autostart: false,
-    files: [("pv.json", position_vector_file), ("cf.json", coordinate_frame_file)],
+    files: [
+      ("pv.json", position_vector_file),
+      ("cf.json", coordinate_frame_file),
+      ("wgs72.csv", "id,x,y,z\nNorth Sea,3657660.66,255768.55,5201382.11\n"),
+    ],
     scene,
   )
 }
@@ -55,8 +59,29 @@ test "convert says what's wrong with its input" with scenarios {
   })
 }
 
+test "apply gives the same coordinates from either convention" with scenarios {
+  // The guidance note has 3657660.78, 255778.43 and 5201387.75.
+  wgs84 = "id,x,y,z\nNorth Sea,3657660.774054,255778.430008,5201387.749103\n"
+  with_tool(() => {
+    expect run_command("apply pv.json wgs72.csv") == CommandResult { stdout: wgs84 }
+    expect run_command("apply cf.json wgs72.csv --out new") == CommandResult {}
+    expect scenarios.read_file("new") == wgs84
+  })
+}
+
+test "apply writes nothing unless it can move every station" with scenarios {
+  with_tool(() => {
+    write_file("x", "id,x,y,z\nA,1,2,3\nB,1,two,3\n")
+    expect run_command("apply pv.json x") == refused(2, "x: line 3: y isn't a number")
+    write_file("x", "id,x,y,z\nA,1,2,3\nB,0,0,1e9\n")
+    expect run_command("apply pv.json x")
+      == refused(1, "station B would be moved beyond the largest coordinate")
+  })
+}
+
 // Every command that writes a file, without its --out.
 table Writer | arguments: Str                          | inputs: [Str] {
+  apply      | "apply pv.json wgs72.csv"               | ["pv.json", "wgs72.csv"]
   convert    | "convert pv.json --to coordinate-frame" | ["pv.json"]
 }
 

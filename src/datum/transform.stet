@@ -2,12 +2,10 @@
 pub module
 
 import math { pi }
-import vectors { Vec3, vec3 }
+import vectors { vec3 }
 import extra/space { Quat }
 import ./parameters { Parameters, billion, microarcseconds_per_half_turn }
-
-// Earth-centred coordinates, or a difference between them, in metres.
-pub type Vector = Vec3<F64>
+import ./stations { Stations, Vector, is_coordinate }
 
 const radians_per_microarcsecond = pi / F64(microarcseconds_per_half_turn)
 
@@ -27,6 +25,20 @@ pub fn Transform.of(record: Parameters) -> Transform {
 
 pub fn Transform.apply(self, position: Vector) -> Vector {
   @shift + @rotation.rotate(position) * @factor
+}
+
+// The failure for a station that would land beyond the largest coordinate.
+pub data OutOfRange { id: Text }
+
+pub fn Transform.apply_to_all(self, source: Stations) -> Stations {
+  var target = Stations()
+  for id, position in source {
+    moved = @apply(position)
+    if not [moved.x, moved.y, moved.z].all(is_coordinate) { fail OutOfRange { id } }
+    target[id] = moved
+  }
+
+  target
 }
 
 // The two results are the same in every bit.

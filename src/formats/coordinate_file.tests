@@ -1,0 +1,56 @@
+test "stations keep their order, and ids that differ in case or zeros are different" {
+  found = decode("id,x,y,z\nb,1,2,3\nB,-4.5,+5,6e3\n01,0,0,0\n1,0,0,0")
+  expect found.keys() == ["b", "B", "01", "1"]
+  expect found["B"] == vec3(-4.5, 5.0, 6000.0)
+}
+
+test "a spreadsheet's export is read" {
+  text = "\u{feff}Z, ID ,Note,X,Y\r\n3, Tor ,,1, 2\r\n,,,,\r\n\r\n6,\"Hill, Ås\",pillar,4,5\r\n"
+  expect encode(decode(text))
+    == "id,x,y,z\nTor,1.000000,2.000000,3.000000\n\"Hill, Ås\",4.000000,5.000000,6.000000\n"
+}
+
+test "a file may have no stations" { expect encode(decode("id,x,y,z")) == "id,x,y,z\n" }
+
+test "coordinates are written to the micrometre, with no minus zero" {
+  expect encode(decode("id,x,y,z\nA,-0.0000001,6378137.1234567,-1e9"))
+    == "id,x,y,z\nA,0.000000,6378137.123457,-1000000000.000000\n"
+}
+
+type Micrometres = Int where -1_000_000_000_000_000 <= it <= 1_000_000_000_000_000
+
+table Id | text: Str {
+  plain  | "A1"
+  comma  | "Hill, north"
+  quote  | `"Old" mast`
+  sign   | "-7"
+}
+
+test "a written file reads back" (rows: List<(Id, Micrometres, Micrometres, Micrometres)>) {
+  var written = Stations()
+  for (id, x, y, z) in rows { written[id.text] = vec3(F64(x), F64(y), F64(z)) / 1e6 }
+  expect decode(encode(written)).entry_list() == written.entry_list()
+}
+
+fn refusal(contents: [u8]) -> Text {
+  _ = decode(contents) catch e { return e.message }
+  "accepted"
+}
+
+test refusal {
+  ""                                => "the first line has to name each column once, as in id,x,y,z"
+  "A,1,2,3\n"                       => "the first line has to name each column once, as in id,x,y,z"
+  "A,0,0,0\n"                       => "the first line has to name each column once, as in id,x,y,z"
+  "id,x,y\n"                        => "the first line has to name each column once, as in id,x,y,z"
+  "id,x,y,z,X\n"                    => "the first line has to name each column once, as in id,x,y,z"
+  "id,x,y,z\nA,1,2\n"               => "line 2: a row has a different number of cells than the header"
+  "id,x,y,z\nA,1,5,2,5,3,5\n"       => "line 2: a row has a different number of cells than the header"
+  "id,x,y,z\n ,1,2,3\n"             => "line 2: the id is empty"
+  "id,x,y,z\n\"A\nB\",1,2,3\n"      => "line 2: the id has a control character"
+  "id,x,y,z\nA,1,2,3\n\nA ,1,2,3\n" => "line 4: the id A is on an earlier line too"
+  "id,x,y,z\nA,,2,3\n"              => "line 2: x isn't a number"
+  "id,x,y,z\nA,1,NaN,3\n"           => "line 2: y isn't a number"
+  "id,x,y,z\nA,1,2,-1000000000.1\n" => "line 2: z has to be within 1000000000 m of 0"
+  "id,x,y,z\nA,1,2,1e999\n"         => "line 2: z isn't a number"
+  [0xff]                            => "it isn't UTF-8 text"
+}
