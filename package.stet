@@ -2,6 +2,7 @@ stet 55 sha384:26ddffcae810c9e652173bd82c143449b901fbec22662ef3d37be99e9c436ea6b
 
 // The layers. Each can import only the libraries and the other layers, and never in a cycle.
 folder src/datum trusted
+folder src/fitting trusted
 folder src/formats trusted
 
 // All that this program may access. If its code needs more, stet check says what to add.
