@@ -4,7 +4,9 @@ pub module
 import math { pi }
 import vectors { vec3 }
 import extra/space { Quat }
-import ./parameters { Parameters, billion, microarcseconds_per_half_turn }
+import ./parameters {
+  Metres, Parameters, PartsPerBillion, Rotation, Shift, billion, microarcseconds_per_half_turn,
+}
 import ./stations { Stations, Vector, is_coordinate }
 
 const radians_per_microarcsecond = pi / F64(microarcseconds_per_half_turn)
@@ -21,6 +23,31 @@ pub fn Transform.of(record: Parameters) -> Transform {
     rotation: Quat.from_rotation_vector(radians),
     factor: 1.0 + F64(record.scale) / F64(billion),
   }
+}
+
+// The three functions below go the other way, and round a part of a transform to a record's units.
+// The rotation is in the position-vector convention.
+pub fn nearest_rotation(rotation: Quat<F64>) -> Rotation {
+  turn = rotation.to_rotation_vector() / radians_per_microarcsecond
+  Rotation { x: nearest_angle(turn.x), y: nearest_angle(turn.y), z: nearest_angle(turn.z) }
+}
+
+// Returns none if a record can't hold it.
+pub fn nearest_scale(factor: F64) -> PartsPerBillion? {
+  PartsPerBillion.of(try ((factor - 1.0) * F64(billion)).round().to_int())
+}
+
+// Returns none if a record can't hold it.
+pub fn nearest_shift(shift: Vector) -> Shift? {
+  Shift {
+    x: try Metres.from_float(shift.x, :half_even),
+    y: try Metres.from_float(shift.y, :half_even),
+    z: try Metres.from_float(shift.z, :half_even),
+  }
+}
+
+fn nearest_angle(microarcseconds: F64) -> Int {
+  microarcseconds.round().to_int() else panic("a rotation is at most half a turn")
 }
 
 pub fn Transform.apply(self, position: Vector) -> Vector {

@@ -1,0 +1,95 @@
+// Fits a parameter record to paired stations, and works out their residuals.
+pub module
+
+import ../datum/parameters { Convention, Parameters, Shift }
+import ../datum/transform { Transform }
+import ./horn
+import ./line { is_on_one_line }
+import ./matching { Pair }
+
+pub table Refusal    | message: Str {
+  too_few_stations   | "the fit needs at least 3 stations that are in both files"
+  source_on_one_line | "the shared stations are all on one line in the source file"
+  target_on_one_line | "the shared stations are all on one line in the target file"
+  out_of_range       | "the two files are so unlike that a parameter file can't hold their scale or shift"
+}
+
+// Metres, rounded as they're reported, so that a flag always agrees with the number beside it.
+pub type Distance = Decimal(4)
+
+// A station's target position, less its transformed source position.
+pub data Residual {
+  id: Text,
+  x: Distance,
+  y: Distance,
+  z: Distance,
+  length: Distance,
+  is_outlier: Bool,
+}
+
+// `rms` is the root mean square of the residuals' lengths.
+pub data Fit { record: Parameters, residuals: List<Residual>, rms: Distance }
+
+pub fn fit(pairs: [Pair], convention: Convention, threshold: Distance) -> Fit {
+  claim (fails Refusal.too_few_stations) == (pairs.size < 3)
+  claim if succeeds {
+    not is_on_one_line(pairs.map(pair => pair.source))
+      and not is_on_one_line(pairs.map(pair => pair.target))
+  }
+
+  claim if succeeds { result.record.convention == convention }
+
+  // Each station has its residual, and is flagged exactly if that's past the threshold.
+  claim if succeeds {
+    result.residuals.size == pairs.size and every i, residual in result.residuals {
+      residual.id == pairs[i].id and residual.is_outlier == (residual.length > threshold)
+    }
+  }
+
+  if pairs.size < 3 { fail Refusal.too_few_stations }
+  if is_on_one_line(pairs.map(pair => pair.source)) { fail Refusal.source_on_one_line }
+  if is_on_one_line(pairs.map(pair => pair.target)) { fail Refusal.target_on_one_line }
+  rounded = nearest_record(horn.solve(pairs)) else fail Refusal.out_of_range
+  record = rounded.in_convention(convention)
+
+  // The residuals come from the rounded record, since that's what the user will apply.
+  applied = Transform.of(record)
+  squares = pairs.sum(pair => (pair.target - applied.apply(pair.source)).length_squared())
+  Fit {
+    record,
+    residuals: pairs.map(pair => residual_of(pair, applied, threshold)),
+    rms: distance((squares / F64(pairs.size)).sqrt()),
+  }
+}
+
+// Rounding the scale moves the earth's surface by up to 3 mm. So the shift is worked out last, from
+// the rounded scale and rotation, and makes up for that.
+fn nearest_record(solution: horn.Solution) -> Parameters? {
+  unshifted = Parameters {
+    convention: :position_vector,
+    shift: Shift { x: 0, y: 0, z: 0 },
+    rotation: transform.nearest_rotation(solution.rotation),
+    scale: try transform.nearest_scale(solution.factor),
+  }
+
+  shift = solution.target_centre - Transform.of(unshifted).apply(solution.source_centre)
+  Parameters { ..unshifted, shift: try transform.nearest_shift(shift) }
+}
+
+fn residual_of(pair: Pair, applied: Transform, threshold: Distance) -> Residual {
+  miss = pair.target - applied.apply(pair.source)
+  length = distance(miss.length())
+  Residual {
+    id: pair.id,
+    x: distance(miss.x),
+    y: distance(miss.y),
+    z: distance(miss.z),
+    length,
+    is_outlier: length > threshold,
+  }
+}
+
+fn distance(metres: F64) -> Distance {
+  Distance.from_float(metres, :half_even)
+    else panic("a fit's residuals are as small as its targets")
+}

@@ -1,0 +1,150 @@
+import math { pi }
+import vectors { vec3 }
+import ../datum/parameters { Rotation }
+import ../datum/stations { Vector }
+
+// Five stations across Great Britain.
+const network: List<Vector> = [
+  vec3(3909833.018, -147097.138, 5020322.479),
+  vec3(4089702.080, -451491.239, 4857303.232),
+  vec3(3579685.565, -199451.215, 5257665.437),
+  vec3(3790644.900, -110149.210, 5111482.970),
+  vec3(3427172.012, -223650.441, 5356427.813),
+]
+
+// Applies a record by Rodrigues' formula, with no quaternion and none of the program's code.
+fn model(record: Parameters, position: Vector) -> Vector {
+  sign = if record.convention == :position_vector { 1.0 } else { -1.0 }
+  turn = vec3(F64(record.rotation.x), F64(record.rotation.y), F64(record.rotation.z))
+  angle = sign * turn.length() / 1e6 / 3600.0 * pi / 180.0
+  axis = turn.normalize_or_zero()
+  turned = position * angle.cos()
+    + axis.cross(position) * angle.sin()
+    + axis * (axis.dot(position) * (1.0 - angle.cos()))
+  vec3(F64(record.shift.x), F64(record.shift.y), F64(record.shift.z))
+    + turned * (1.0 + F64(record.scale) / 1e9)
+}
+
+fn paired(sources: [Vector], move: fn(Vector) -> Vector) -> List<Pair> {
+  List.filled_by(sources.size, i => Pair {
+    id: "S{i}",
+    source: sources[i],
+    target: move(sources[i]),
+  })
+}
+
+// Three of these are less than half a turn together, so no other record means the same.
+type Angle = Int where -370_000_000_000 <= it <= 370_000_000_000
+type StationCount = Int where 3 <= it <= 5
+
+test "the record that made the targets is found again" (
+  convention: Convention,
+  shift: [i32; 3],
+  angles: (Angle, Angle, Angle),
+  scale: i16,
+  count: StationCount,
+) {
+  [x, y, z] = shift.map(units => parameters.Metres.units(Int(units))) else panic("there are three")
+  record = Parameters {
+    convention,
+    shift: Shift { x, y, z },
+    rotation: Rotation { x: angles.0, y: angles.1, z: angles.2 },
+    scale: Int(scale) * 7,
+  }
+
+  found = fit(paired(network[..count], source => model(record, source)), convention, 0)
+  expect found.record == record
+  expect found.rms == 0 and not found.residuals.any(residual => residual.is_outlier)
+}
+
+test "half a turn is fitted" {
+  pairs = paired(network, source => vec3(-source.x, -source.y, source.z))
+  found = fit(pairs, each(Convention.all), 0)
+  expect found.record.rotation.z.abs() == 180 * 3600 * 1_000_000 and found.rms == 0
+}
+
+test "the shift makes up for a scale that's between two parts per billion" {
+  found = fit(paired(network[..3], source => source * (1.0 + 0.4e-9)), :position_vector, 0.0002)
+  expect found.record.scale == 0 and found.record.shift.z == 0.002018
+  expect not found.residuals.any(residual => residual.is_outlier)
+}
+
+test "residuals are what the record leaves, and they balance as least squares requires" (
+  convention: Convention,
+  errors_mm: [[i8; 3]; 5],
+) {
+  var pairs = paired(network, source => source + vec3(375.0, -111.0, 431.0))
+  for i, mm in errors_mm {
+    pairs[i].target += vec3(F64(mm[0]), F64(mm[1]), F64(mm[2])) / 1000.0
+  }
+
+  found = fit(pairs, convention, 0.05)
+  centre = (network[0] + network[1] + network[2] + network[3] + network[4]) / 5.0
+  var force = Vector.zero(), torque = Vector.zero(), stretch = 0.0, squares = 0.0
+  for i, pair in pairs {
+    miss = pair.target - model(found.record, pair.source)
+    residual = found.residuals[i]
+    reported = vec3(F64(residual.x), F64(residual.y), F64(residual.z))
+    expect (reported - miss).max_abs_component() < 0.0000501
+    expect (F64(residual.length) - miss.length()).abs() < 0.0000501
+    arm = pair.source - centre
+    force += miss
+    torque += arm.cross(miss)
+    stretch += arm.dot(miss)
+    squares += miss.length_squared()
+  }
+
+  expect (F64(found.rms) - (squares / 5.0).sqrt()).abs() < 0.0000501
+
+  // Only rounding is left: 0.87 µm of shift, 0.87 µas (4.2e-12) of rotation and 0.5 ppb of scale.
+  spread = network.sum(source => (source - centre).length_squared())
+  expect force.length() < 5.0 * 0.88e-6
+  expect torque.length() < spread * 4.3e-12
+  expect stretch.abs() < spread * 0.5001e-9
+}
+
+test "a residual that equals the threshold isn't flagged" {
+  var pairs = paired(network, source => source)
+  pairs[3].target.z += 0.5
+  length = fit(pairs, :position_vector, 0).residuals[3].length
+  expect not fit(pairs, :position_vector, length).residuals[3].is_outlier
+  flagged =
+    fit(pairs, :position_vector, length - 0.0001).residuals.filter(each_one => each_one.is_outlier)
+  expect flagged.map(residual => residual.id) == ["S3"]
+}
+
+test "a network that's only just off a line is still fitted" {
+  (start, span) = (network[0], vec3(60_000.0, 64_000.0, -48_000.0))
+  sources = [start, start + span, start + span * 0.3 + vec3(0.0, 0.09, 0.12)]
+  pairs = paired(sources, source => vec3(source.y, source.z, source.x))
+  expect fit(pairs, :position_vector, 0).rms == 0
+}
+
+test "a mirror image is never taken for a good fit" {
+  pairs = paired(network, source => vec3(source.y, source.x, source.z))
+  expect fit(pairs, :position_vector, 0).rms > 100
+}
+
+test "fewer than three stations are refused" {
+  pairs = paired(network[..each(0..3)], source => source)
+  expect fit(pairs, :position_vector, 0) fails :too_few_stations
+}
+
+test "stations on one line are refused, in either file" {
+  pairs = paired(network, source => vec3(source.x, 2.0 * source.x, 7.0))
+  expect fit(pairs, :position_vector, 0) fails :target_on_one_line
+  swapped = pairs.map(pair => Pair { id: pair.id, source: pair.target, target: pair.source })
+  expect fit(swapped, :position_vector, 0) fails :source_on_one_line
+}
+
+test "a scale or a shift that a record can't hold is refused" {
+  (origin, source_size, target_size) = each((0.0, 0.01, 1e9), (0.0, 1e9, 0.01), (1e8, 1.0, 1e6))
+  corners = [vec3(1.0, 0.0, 0.0), vec3(0.0, 1.0, 0.0), vec3(0.0, 0.0, 1.0)]
+  pairs = corners.map(corner => Pair {
+    id: "",
+    source: vec3(origin, 0.0, 0.0) + corner * source_size,
+    target: corner * target_size,
+  })
+
+  expect fit(pairs, :position_vector, 0) fails :out_of_range
+}
