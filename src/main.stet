@@ -5,15 +5,28 @@ import system
 import ./datum/parameters { Convention, Parameters }
 import ./datum/stations { Stations }
 import ./datum/transform { Transform }
+import ./fitting/fit as fitting { Distance }
+import ./fitting/matching { match_by_id }
 import ./formats/coordinate_file
 import ./formats/parameter_file
+import ./formats/report
 
 // Fits, applies and converts seven-parameter datum transformations.
 type Command =
+  // fit the parameters that take the source's stations to the target's
+  | fit(source: cli.File, target: cli.File, FitOptions)
   // move the stations of a coordinate file to the target datum
   | apply(parameters: cli.File, coordinates: cli.File, ApplyOptions)
   // rewrite a parameter file in another convention
   | convert(parameters: cli.File, ConvertOptions)
+
+type Threshold = Distance where it >= 0
+
+data FitOptions {
+  convention: Convention,       // the convention of the rotations
+  out: cli.File,                // the parameter file to write
+  threshold: Threshold = 0.05,  // flag the residuals that are longer than this
+}
 
 data ApplyOptions {
   out: cli.File?,  // the coordinate file to write, in place of standard output
@@ -25,6 +38,11 @@ data ConvertOptions {
 }
 
 Command is cli.Cli
+
+FitOptions is cli.Cli {
+  convention as "--convention", out as "-o --out FILE", threshold as "--threshold METRES"
+}
+
 ApplyOptions is cli.Cli { out as "-o --out FILE" }
 ConvertOptions is cli.Cli { to as "--to", out as "-o --out FILE" }
 
@@ -65,7 +83,29 @@ fn write(text: Str, out: cli.File?) {
   }
 }
 
-fn apply(parameters_file: cli.File, stations_file: cli.File, options: ApplyOptions) {
+fn run_fit(source_file: cli.File, target_file: cli.File, options: FitOptions) {
+  // The fit gets just the matched stations, and no file is written unless it succeeded.
+  claim before fitting.fit(pairs, _, _) {
+    any match_by_id(_, _) returned matching { identical(pairs, matching.pairs[..]) }
+  }
+
+  claim before write(_, out) { out is none or fitting.fit returned _ }
+
+  refuse_to_overwrite(source_file, options.out)
+  refuse_to_overwrite(target_file, options.out)
+  matched = match_by_id(read_stations(source_file), read_stations(target_file))
+
+  // This comes before the fit, since mistyped ids are the likeliest reason for too few stations.
+  write(report.of_matching(matched), none)
+  fitted = fitting.fit(matched.pairs, options.convention, options.threshold) catch refusal {
+    fail Failure.refused(refusal.message)
+  }
+
+  write(report.of_fit(fitted, options.threshold), none)
+  write(parameter_file.encode(fitted.record), options.out)
+}
+
+fn run_apply(parameters_file: cli.File, stations_file: cli.File, options: ApplyOptions) {
   refuse_to_overwrite(parameters_file, options.out)
   refuse_to_overwrite(stations_file, options.out)
   record = read_parameters(parameters_file)
@@ -77,7 +117,7 @@ fn apply(parameters_file: cli.File, stations_file: cli.File, options: ApplyOptio
   write(coordinate_file.encode(target), options.out)
 }
 
-fn convert(file: cli.File, options: ConvertOptions) {
+fn run_convert(file: cli.File, options: ConvertOptions) {
   refuse_to_overwrite(file, options.out)
   record = read_parameters(file)
   write(parameter_file.encode(record.in_convention(options.to)), options.out)
@@ -85,9 +125,10 @@ fn convert(file: cli.File, options: ConvertOptions) {
 
 fn run(command: Command) {
   match command {
+    :fit(source_file, target_file, options) => run_fit(source_file, target_file, options)
     :apply(parameters_file, stations_file, options) =>
-      apply(parameters_file, stations_file, options)
-    :convert(file, options) => convert(file, options)
+      run_apply(parameters_file, stations_file, options)
+    :convert(file, options) => run_convert(file, options)
   }
 }
 

@@ -21,11 +21,16 @@ const position_vector_file = """
 const coordinate_frame_file: Text =
   position_vector_file.replace("position-vector", "coordinate-frame").replace("554000", "-554000")
 
+const local_file: [u8] = embed "../examples/local.csv"
+const national_file: [u8] = embed "../examples/national.csv"
+
 fn with_tool(scene: fn()) {
   scenarios.run(
     main,
     autostart: false,
     files: [
+      ("local.csv", local_file),
+      ("national.csv", national_file),
       ("pv.json", position_vector_file),
       ("cf.json", coordinate_frame_file),
       ("wgs72.csv", "id,x,y,z\nNorth Sea,3657660.66,255768.55,5201382.11\n"),
@@ -36,6 +41,108 @@ fn with_tool(scene: fn()) {
 
 fn refused(exit_code: u8, message: Str) -> CommandResult {
   CommandResult { exit_code, stderr: "datumfit: {message}\n" }
+}
+
+const example_report = """
+  Stations in both files: 7
+  Only in the source file: 1
+    OLD7
+  Only in the target file: 1
+    GPS12
+
+  Parameters, in the position-vector convention:
+  tx      446.267830  m
+  ty     -124.767606  m
+  tz      541.208623  m
+  rx        0.166501  arcsec
+  ry        0.234438  arcsec
+  rz        0.844172  arcsec
+  scale      -20.365  ppm
+
+  Residuals in metres, as target minus transformed source:
+  id           dx       dy       dz  length
+  BEACON  -0.0015  -0.0111   0.0023  0.0114
+  CAIRN    0.0043  -0.0197  -0.0023  0.0203
+  FORD    -0.0003  -0.0201   0.0038  0.0204
+  KNOLL    0.0040  -0.0218  -0.0034  0.0224
+  MILL    -0.0054   0.1052   0.0003  0.1053  OUTLIER
+  SPIRE    0.0081  -0.0159  -0.0058  0.0188
+  TOR     -0.0091  -0.0166   0.0050  0.0196
+
+  RMS residual: 0.0436 m
+  Outliers past 0.0500 m: 1
+
+  """
+
+const fit_example = "fit local.csv national.csv --out new"
+
+test "fit reports the stations, the parameters and the residuals, and writes the file"
+    with scenarios {
+  with_tool(() => {
+    expect run_command("{fit_example} --convention position-vector")
+      == CommandResult { stdout: example_report }
+    expect parameter_file.decode(scenarios.read_file("new") else panic("it was written"))
+      == Parameters {
+        convention: :position_vector,
+        shift: parameters.Shift { x: 446.267830, y: -124.767606, z: 541.208623 },
+        rotation: parameters.Rotation { x: 166_501, y: 234_438, z: 844_172 },
+        scale: -20_365,
+      }
+  })
+}
+
+test "the other convention changes only the rotations' signs, as convert does" with scenarios {
+  with_tool(() => {
+    expected = example_report
+      .replace("position-vector", "coordinate-frame")
+      .replace(" 0.166501", "-0.166501")
+      .replace(" 0.234438", "-0.234438")
+      .replace(" 0.844172", "-0.844172")
+    expect run_command("{fit_example} --convention coordinate-frame").stdout == expected
+    converted = run_command("convert new --to position-vector").stdout
+    expect run_command("{fit_example} --convention position-vector").exit_code == 0
+    expect scenarios.read_file("new") == converted
+  })
+}
+
+test "the threshold decides which stations are flagged" with scenarios {
+  (threshold, expected) = each(("0.1053", ""), ("0.1052", "MILL"), ("0.0203", "FORD KNOLL MILL"))
+  with_tool(() => {
+    printed =
+      run_command("{fit_example} --convention position-vector --threshold {threshold}").stdout
+    flagged = printed.lines().filter(line => line.ends_with("OUTLIER"))
+    expect flagged.map(line => Text(line.cut(' ').0)).join(" ") == expected
+    expect printed.contains("Outliers past {threshold} m: {flagged.size}\n")
+  })
+}
+
+test "fit needs a convention, and a threshold that isn't negative" with scenarios {
+  with_tool(() => {
+    expect run_command(fit_example) == refused(2, "--convention is needed (see --help)")
+    expect run_command("{fit_example} --convention position-vector --threshold -1")
+      == refused(2, "--threshold must be at least 0 (see --help)")
+  })
+}
+
+test "a refused fit still lists the unmatched ids, and leaves the old file" with scenarios {
+  with_tool(() => {
+    write_file("new", "an earlier result")
+    write_file("a", "id,x,y,z\nA,0,0,0\nB,1,1,1\nC,3,3,3\nD,0,5,0\n")
+    write_file("b", "id,x,y,z\nA,0,0,0\nB,1,1,1\nc,3,3,3\n")
+    expect run_command("fit a b --convention position-vector --out new") == CommandResult {
+      ..refused(1, "the fit needs at least 3 stations that are in both files"),
+      stdout: "Stations in both files: 2\nOnly in the source file: 2\n  C\n  D\nOnly in the target file: 1\n  c\n",
+    }
+
+    // D is off the line, but it isn't in both files.
+    write_file("b", "id,x,y,z\nA,0,0,0\nB,1,1,1\nC,3,3,3\n")
+    expect run_command("fit a b --convention position-vector --out new") == CommandResult {
+      ..refused(1, "the shared stations are all on one line in the source file"),
+      stdout: "Stations in both files: 3\nOnly in the source file: 1\n  D\nOnly in the target file: 0\n",
+    }
+
+    expect scenarios.read_file("new") == "an earlier result"
+  })
 }
 
 test "convert goes to the other convention and back" with scenarios {
@@ -81,6 +188,7 @@ test "apply writes nothing unless it can move every station" with scenarios {
 
 // Every command that writes a file, without its --out.
 table Writer | arguments: Str                          | inputs: [Str] {
+  fit        | "fit local.csv national.csv --convention position-vector" | ["local.csv", "national.csv"]
   apply      | "apply pv.json wgs72.csv"               | ["pv.json", "wgs72.csv"]
   convert    | "convert pv.json --to coordinate-frame" | ["pv.json"]
 }

@@ -1,0 +1,64 @@
+// The report that the fit command prints for people to read.
+pub module
+
+import unicode
+import ../datum/parameters { Parameters }
+import ../fitting/fit { Distance, Fit, Residual }
+import ../fitting/matching { Matching }
+
+type Arcseconds = Decimal(6)
+type PartsPerMillion = Decimal(3)
+
+pub fn of_matching(matched: Matching) -> Text {
+  "Stations in both files: {matched.pairs.size}\n"
+    + id_list("Only in the source file", matched.only_in_source)
+    + id_list("Only in the target file", matched.only_in_target)
+}
+
+// An id may have spaces or commas in it, so each gets a line.
+fn id_list(title: Str, ids: [Text]) -> Text {
+  var text = "{title}: {ids.size}\n"
+  for id in ids { text.add("  {id}\n") }
+  text
+}
+
+pub fn of_fit(fitted: Fit, threshold: Distance) -> Text {
+  outlier_count = fitted.residuals.count(residual => residual.is_outlier)
+  "\nParameters, in the {fitted.record.convention.label} convention:\n"
+    + parameter_table(fitted.record)
+    + "\nResiduals in metres, as target minus transformed source:\n"
+    + residual_table(fitted.residuals)
+    + "\nRMS residual: {fitted.rms} m\n"
+    + "Outliers past {threshold} m: {outlier_count}\n"
+}
+
+// Uses the units that parameters are published in, with every digit that the record has.
+fn parameter_table(record: Parameters) -> Text {
+  rows: List<List<Text>> = [
+    ["tx", "{record.shift.x}", "m"],
+    ["ty", "{record.shift.y}", "m"],
+    ["tz", "{record.shift.z}", "m"],
+    ["rx", "{Arcseconds.units(record.rotation.x)}", "arcsec"],
+    ["ry", "{Arcseconds.units(record.rotation.y)}", "arcsec"],
+    ["rz", "{Arcseconds.units(record.rotation.z)}", "arcsec"],
+    ["scale", "{PartsPerMillion.units(record.scale)}", "ppm"],
+  ]
+  unicode.format_table(rows, [:left, :right])
+}
+
+fn residual_table(residuals: [Residual]) -> Text {
+  var rows: List<List<Text>> = [["id", "dx", "dy", "dz", "length"]]
+  for residual in residuals {
+    var row: List<Text> = [
+      residual.id,
+      "{residual.x}",
+      "{residual.y}",
+      "{residual.z}",
+      "{residual.length}",
+    ]
+    if residual.is_outlier { row.push("OUTLIER") }
+    rows.push(row)
+  }
+
+  unicode.format_table(rows, [:left, :right, :right, :right, :right])
+}
