@@ -83,6 +83,11 @@ fn write(text: Str, out: cli.File?) {
   }
 }
 
+fn warn_of_large_rotation(record: Parameters) {
+  warning = report.large_rotation_warning(record) else return
+  io.print_error("datumfit: warning: {warning}")
+}
+
 fn run_fit(source_file: cli.File, target_file: cli.File, options: FitOptions) {
   // The fit gets just the matched stations, and no file is written unless it succeeded.
   claim before fitting.fit(pairs, _, _) {
@@ -102,6 +107,7 @@ fn run_fit(source_file: cli.File, target_file: cli.File, options: FitOptions) {
   }
 
   write(report.of_fit(fitted, options.threshold), none)
+  warn_of_large_rotation(fitted.record)
   write(parameter_file.encode(fitted.record), options.out)
 }
 
@@ -114,6 +120,7 @@ fn run_apply(parameters_file: cli.File, stations_file: cli.File, options: ApplyO
     fail Failure.refused("station {e.id} would be moved beyond the largest coordinate")
   }
 
+  warn_of_large_rotation(record)
   write(coordinate_file.encode(target), options.out)
 }
 

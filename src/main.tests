@@ -186,6 +186,18 @@ test "apply writes nothing unless it can move every station" with scenarios {
   })
 }
 
+test "apply and fit warn of a rotation that the small-angle formula gets wrong" with scenarios {
+  warning = "datumfit: warning: the rotation is large, so software that uses the small-angle "
+    + "formula may differ by up to 0.0075 m\n"
+  with_tool(() => {
+    write_file("large.json", position_vector_file.replace("554000", "10000000"))
+    expect run_command("apply large.json local.csv --out turned.csv")
+      == CommandResult { stderr: warning }
+    fitted = run_command("fit local.csv turned.csv --convention position-vector --out new")
+    expect fitted.exit_code == 0 and fitted.stderr == warning
+  })
+}
+
 // Every command that writes a file, without its --out.
 table Writer | arguments: Str                          | inputs: [Str] {
   fit        | "fit local.csv national.csv --convention position-vector" | ["local.csv", "national.csv"]

@@ -54,6 +54,14 @@ pub fn Transform.apply(self, position: Vector) -> Vector {
   @shift + @rotation.rotate(position) * @factor
 }
 
+const earth_radius_metres = 6_378_137.0
+
+// Most published parameters are meant for the small-angle formula, p + r × p, which leaves out the
+// square of the angle. Returns the most that this can matter on the earth's surface, in metres.
+pub fn Transform.small_angle_error(self) -> F64 {
+  @rotation.to_rotation_vector().length_squared() / 2.0 * earth_radius_metres * @factor
+}
+
 // The failure for a station that would land beyond the largest coordinate.
 pub data OutOfRange { id: Text }
 

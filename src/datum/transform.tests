@@ -53,3 +53,11 @@ test "the same angles in the other convention undo a rotation of any size" (rota
   turned = Transform.of(turn(:position_vector, rotation)).apply(start)
   expect moves(turn(:coordinate_frame, rotation), turned, start, 1e-7)
 }
+
+test "the small-angle formula is as far off as `small_angle_error` says" {
+  ten_arcseconds = Transform.of(turn(:position_vector, Rotation { x: 0, y: 0, z: 10_000_000 }))
+  on_equator = vec3(6_378_137.0, 0.0, 0.0)
+  linear = on_equator + vec3(0.0, 0.0, (10.0 / 3600.0).to_radians()).cross(on_equator)
+  difference = (ten_arcseconds.apply(on_equator) - linear).length()
+  expect (ten_arcseconds.small_angle_error() - difference).abs() < 1e-8
+}

@@ -1,8 +1,9 @@
-// The report that the fit command prints for people to read.
+// What the commands print for people to read.
 pub module
 
 import unicode
 import ../datum/parameters { Parameters }
+import ../datum/transform { Transform }
 import ../fitting/fit { Distance, Fit, Residual }
 import ../fitting/matching { Matching }
 
@@ -30,6 +31,14 @@ pub fn of_fit(fitted: Fit, threshold: Distance) -> Text {
     + residual_table(fitted.residuals)
     + "\nRMS residual: {fitted.rms} m\n"
     + "Outliers past {threshold} m: {outlier_count}\n"
+}
+
+// Returns none unless other software may get coordinates that differ by a millimetre or more.
+pub fn large_rotation_warning(record: Parameters) -> Text? {
+  metres = Transform.of(record).small_angle_error()
+  if metres < 0.001 { return none }
+  "the rotation is large, so software that uses the small-angle formula "
+    + "may differ by up to {metres.to_fixed(4)} m"
 }
 
 // Uses the units that parameters are published in, with every digit that the record has.
