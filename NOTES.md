@@ -13,3 +13,18 @@
 5. A parameter file that was written reads back as the identical record.
 6. The parameters are the least-squares fit, and the residuals are what I get by applying the written file. A station is flagged exactly when its residual is past the threshold.
 7. A run never overwrites one of its inputs, or leaves half a file.
+
+## Other rules
+- Ids are compared exactly, apart from the spaces around them, so `a` isn't `A` and `01` isn't `1`.
+- A coordinate file is refused whole if an id is empty, is repeated or has a control character, or if a coordinate is beyond ±10⁹ m, where a float would lose its micrometres. `apply` refuses to move a station beyond that.
+- Column names may be in any case. Blank rows are skipped. Other columns are ignored, and `apply` doesn't copy them.
+- `apply` keeps the stations' order, and rounds to the micrometre.
+- A parameter file is refused, and never rounded, if it has an unknown field, a shift with more than six decimals, a fractional rotation or scale, a rotation beyond ±180° or a scale factor of 0 or less.
+- Converting to the convention that a record already has gives the same record.
+- All stations have the same weight, and the errors are taken to be in the target. So swapping the files gives nearly the inverse transformation, but not exactly.
+- The shifts are fitted after the rotations and the scale have been rounded, and make up for that rounding.
+- Residuals are rounded to 0.1 mm before they're compared with the threshold, which can have up to four decimals.
+- Stations on one line in either file are refused. So is a fit whose scale or shift a record can't hold.
+- A refused fit still lists the unmatched ids.
+- If the report can't be printed in full, as when `| head` cuts off a long one, the parameter file isn't written.
+- `--out` replaces an existing file. An option that's given twice is refused.
