@@ -1,6 +1,4 @@
-import arrays
-
-fn dot(a: [F64; 4], b: [F64; 4]) -> F64 { a[0] * b[0] + a[1] * b[1] + a[2] * b[2] + a[3] * b[3] }
+fn dot(a: [F64], b: [F64]) -> F64 { a[0] * b[0] + a[1] * b[1] + a[2] * b[2] + a[3] * b[3] }
 
 test "a negative eigenvalue isn't the largest, however far it is from 0" {
   found = largest([
@@ -27,7 +25,7 @@ test "the result is an eigenpair that no other direction beats" (
     expect (dot(matrix[i], found.vector) - found.value * found.vector[i]).abs() < 1e-11
   }
 
-  direction = arrays.map(other, part => F64(part))
-  image = arrays.map(matrix, row => dot(row, direction))
+  direction = other.map(part => F64(part))
+  image = matrix.map(row => dot(row, direction))
   expect dot(direction, image) <= (found.value + 1e-11) * dot(direction, direction)
 }
