@@ -9,3 +9,4 @@ folder src/formats trusted
 limits src/main.stet
   may read args
   may edit $--out
+  only src/main may use files

@@ -95,6 +95,7 @@ fn run_fit(source_file: cli.File, target_file: cli.File, options: FitOptions) {
   }
 
   claim before write(_, out) { out is none or fitting.fit returned _ }
+  claim never uses files except [files.read, write]
 
   refuse_to_overwrite(source_file, options.out)
   refuse_to_overwrite(target_file, options.out)
