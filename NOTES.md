@@ -17,7 +17,7 @@
 ## Other rules
 - Ids are compared exactly, apart from the spaces around them, so `a` isn't `A` and `01` isn't `1`.
 - A coordinate file is refused whole if an id is empty, is repeated or has a control character, or if a coordinate is beyond ±10⁹ m, where a float would lose its micrometres. `apply` refuses to move a station beyond that.
-- Column names may be in any case. Blank rows are skipped. Other columns are ignored, and `apply` doesn't copy them.
+- Column names may be in any case. A row with nothing but spaces and commas is skipped, even above the header. Any other row needs as many cells as the header. Other columns are ignored, even if they share a name, and `apply` doesn't copy them.
 - `apply` keeps the stations' order, and rounds to the micrometre.
 - A parameter file is refused, and never rounded, if it has an unknown field, a shift with more than six decimals, a fractional rotation or scale, a rotation beyond ±180° or a scale factor of 0 or less.
 - Converting to the convention that a record already has gives the same record.

@@ -10,6 +10,48 @@ test "a spreadsheet's export is read" {
     == "id,x,y,z\nTor,1.000000,2.000000,3.000000\n\"Hill, Ås\",4.000000,5.000000,6.000000\n"
 }
 
+const two_stations = "id,x,y,z\nA,1.000000,2.000000,3.000000\nB,4.000000,5.000000,6.000000\n"
+
+test "a blank row is skipped, whatever its width and wherever it is" {
+  var lines: List<Text> = ["id,x,y,z", "A,1,2,3", "B,4,5,6"]
+  blank = each("", "   ", "\t", "\u{a0}", `""`, ",,", ",,,", " , , , ", ",,,,,,")
+  lines.insert(each(0..4), blank)
+  expect encode(decode(lines.join(each("\n", "\r\n")))) == two_stations
+}
+
+test "other columns are ignored, even if they share a name" {
+  (first, second) = each(("note", "note"), ("Note", " note"), ("", ""), ("xx", "id2"))
+  expect encode(decode("{first},id,x,y,{second},z\n7,A,1,2,8,3\n,B,4,5,pillar,6\n")) == two_stations
+}
+
+table Column | heading: Str | first: Str | second: Str {
+  id         | "id"         | "A"        | "B"
+  x          | "X"          | "1"        | "4"
+  y          | " y"         | "2"        | "5"
+  z          | "z "         | "3"        | "6"
+  note       | "note"       | "7"        | ""
+  unnamed    | ""           | ""         | "8"
+}
+
+test "a file is read exactly if it has each column once, in any order" (
+  swaps: List<(u8, u8)>,
+  left_out: Column?,
+  added: List<Column>,
+) {
+  var columns = Column.all.filter(column => column != left_out) + added
+  for (i, j) in swaps { columns.swap(Int(i) % columns.size, Int(j) % columns.size) }
+  text = [
+    columns.map(column => Text(column.heading)).join(","),
+    columns.map(column => Text(column.first)).join(","),
+    columns.map(column => Text(column.second)).join(","),
+  ].join("\n")
+  if [Column.id, :x, :y, :z].all(needed => columns.count(column => column == needed) == 1) {
+    expect encode(decode(text)) == two_stations
+  } else {
+    expect refusal(text) == "the first line has to name each column once, as in id,x,y,z"
+  }
+}
+
 test "a file may have no stations" { expect encode(decode("id,x,y,z")) == "id,x,y,z\n" }
 
 test "coordinates are written to the micrometre, with no minus zero" {
@@ -39,12 +81,17 @@ fn refusal(contents: [u8]) -> Text {
 
 test refusal {
   ""                                => "the first line has to name each column once, as in id,x,y,z"
+  " \n,,\n"                         => "the first line has to name each column once, as in id,x,y,z"
   "A,1,2,3\n"                       => "the first line has to name each column once, as in id,x,y,z"
   "A,0,0,0\n"                       => "the first line has to name each column once, as in id,x,y,z"
   "id,x,y\n"                        => "the first line has to name each column once, as in id,x,y,z"
   "id,x,y,z,X\n"                    => "the first line has to name each column once, as in id,x,y,z"
   "id,x,y,z\nA,1,2\n"               => "line 2: a row has a different number of cells than the header"
   "id,x,y,z\nA,1,5,2,5,3,5\n"       => "line 2: a row has a different number of cells than the header"
+  "id,x,y,z,note\nA,1,2,3\n"        => "line 2: a row has a different number of cells than the header"
+  "id,x,y,z\n,,\n \n,,7\n"          => "line 4: a row has a different number of cells than the header"
+  "id,x,y,z,note\n,,,,lost\n"       => "line 2: the id is empty"
+  "id,x,y,z\n\"A,1,2,3\n"           => "line 2: a quote isn't closed"
   "id,x,y,z\n ,1,2,3\n"             => "line 2: the id is empty"
   "id,x,y,z\n\"A\nB\",1,2,3\n"      => "line 2: the id has a control character"
   "id,x,y,z\nA,1,2,3\n\nA ,1,2,3\n" => "line 4: the id A is on an earlier line too"
