@@ -2,14 +2,14 @@
 
 ## Open questions
 - **Which formula do the three rotations belong to?** The spec asks for a quaternion, and for an exact conversion between the conventions. So they're taken as the parts of one rotation vector (axis times angle), and applied in full. Published parameters mostly assume the small-angle matrix (EPSG methods 9606 and 9607). On the earth's surface the two differ by under 0.1 mm for a rotation of 1″, and by up to 8 mm for 10″. Should `apply` offer the small-angle formula too?
-- **How straight is "on one line"?** Coordinates are rounded, so an exact test would almost never refuse. Stations count as on one line if all are within 2 mm of the line through the two at the ends, or within a millionth of the distance between those two if that's more.
+- **How straight is "on one line"?** Coordinates are rounded, so an exact test would almost never refuse. Stations count as on one line if all are within 2 mm of the line through the two at the ends, or within a millionth of the distance between those two if that's more. The ends are found by going from the station that's farthest from the earth's centre to the one that's farthest from it, and on to the one that's farthest from that. A tie is settled by the coordinates.
 - **Should outliers be left out of the fit?** The spec only says to flag them, so they stay in.
 
 ## Rules that must always hold
 1. Converting my parameters to the other convention and back gives exactly the record that I started with.
 2. Converting my parameters never changes where they move a station, and each convention turns the way that its published definition does.
 3. Only stations whose ids are in both files enter the fit, and every other id is listed.
-4. I never get parameters from fewer than three stations, or from stations that are all on one line.
+4. I never get parameters from fewer than three stations, or from stations that are all on one line. Stations that aren't on a line are never refused as being on one, and the order that they're listed in makes no difference to that.
 5. A parameter file that was written reads back as the identical record.
 6. The parameters are the least-squares fit, and the residuals are what I get by applying the written file. A station is flagged exactly when its residual is past the threshold.
 7. A run never overwrites one of its inputs, or leaves half a file.

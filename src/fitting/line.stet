@@ -8,8 +8,11 @@ const tolerance_metres = 0.002
 const tolerance_per_metre = 1e-6
 
 internal fn is_on_one_line(positions: [Vector]) -> Bool {
-  first = positions.first() else return true
-  start = farthest(positions, first)
+  if positions.is_empty() { return true }
+
+  // The station that's farthest from any other is at an end. The search starts from the outermost
+  // one, and not from the first that's listed, so that the order doesn't matter.
+  start = farthest(positions, farthest(positions, Vector.zero()))
   span = farthest(positions, start) - start
   direction = span.normalize() else return true  // They're all at one point.
   tolerance = max(tolerance_metres, span.length() * tolerance_per_metre)
@@ -17,6 +20,17 @@ internal fn is_on_one_line(positions: [Vector]) -> Bool {
 }
 
 fn farthest(positions: [Vector], from: Vector) -> Vector {
-  positions.max_by(position => (position - from).length_squared())
-    else panic("there's at least one position")
+  positions.max_by(position => rank(position, from)) else panic("there's at least one position")
+}
+
+// Orders positions by their distance, and breaks a tie by their coordinates.
+fn rank(position: Vector, from: Vector) -> (u64, u64, u64, u64) {
+  distance = (position - from).length_squared()
+  (distance.ordered_bits(), position.x.bits(), position.y.bits(), position.z.bits())
+}
+
+pub proof fn order_does_not_matter(listed: [Vector], reordered: [Vector]) {
+  require is_permutation(listed, reordered)
+
+  claim is_on_one_line(listed) == is_on_one_line(reordered)
 }
