@@ -37,6 +37,14 @@ pub fn fit(pairs: [Pair], convention: Convention, threshold: Distance) -> Fit {
       and not is_on_one_line(pairs.map(pair => pair.target))
   }
 
+  // It says that stations are on one line exactly if they are, and names the right file.
+  claim (fails Refusal.source_on_one_line)
+    == (pairs.size >= 3 and is_on_one_line(pairs.map(pair => pair.source)))
+  claim (fails Refusal.target_on_one_line)
+    == (pairs.size >= 3
+      and not is_on_one_line(pairs.map(pair => pair.source))
+      and is_on_one_line(pairs.map(pair => pair.target)))
+
   claim if succeeds { result.record.convention == convention }
 
   // Each station has its residual, and is flagged exactly if that's past the threshold.

@@ -8,18 +8,35 @@ const tolerance_metres = 0.002
 const tolerance_per_metre = 1e-6
 
 internal fn is_on_one_line(positions: [Vector]) -> Bool {
+  // Either verdict is about the line through two of the stations, as NOTES.md defines it.
+  claim positions.is_empty() or any a in positions {
+    any b in positions {
+      is_farthest(positions, a, b)
+        and result == every position in positions { is_near_line(position, a, b) }
+    }
+  }
+
+  claim if positions.is_empty() { result }
+
   if positions.is_empty() { return true }
 
   // The station that's farthest from any other is at an end. The search starts from the outermost
   // one, and not from the first that's listed, so that the order doesn't matter.
   start = farthest(positions, farthest(positions, Vector.zero()))
-  span = farthest(positions, start) - start
+  end = farthest(positions, start)
+  span = end - start
+  prove is_farthest(positions, start, end)
+  prove any position in positions { identical(position, start) }
+  prove any position in positions { identical(position, end) }
   direction = span.normalize() else return true  // They're all at one point.
   tolerance = max(tolerance_metres, span.length() * tolerance_per_metre)
   positions.all(position => (position - start).cross(direction).length() <= tolerance)
 }
 
 fn farthest(positions: [Vector], from: Vector) -> Vector {
+  claim any position in positions { identical(position, result) }
+  claim is_farthest(positions, from, result)
+
   positions.max_by(position => rank(position, from)) else panic("there's at least one position")
 }
 
@@ -27,6 +44,18 @@ fn farthest(positions: [Vector], from: Vector) -> Vector {
 fn rank(position: Vector, from: Vector) -> (u64, u64, u64, u64) {
   distance = (position - from).length_squared()
   (distance.ordered_bits(), position.x.bits(), position.y.bits(), position.z.bits())
+}
+
+spec fn is_farthest(positions: [Vector], start: Vector, end: Vector) -> Bool {
+  every other in positions {
+    not ((other - start).length_squared() > (end - start).length_squared())
+  }
+}
+
+// The limits are written out again, so that a change to the constants above breaks the claim.
+spec fn is_near_line(position: Vector, start: Vector, end: Vector) -> Bool {
+  direction = (end - start).normalize() else return true
+  (position - start).cross(direction).length() <= max(0.002, (end - start).length() * 1e-6)
 }
 
 pub proof fn order_does_not_matter(listed: [Vector], reordered: [Vector]) {

@@ -71,3 +71,95 @@ test "stations near the tolerance get one verdict in every order" (places: [(Alo
   positions = places.map(((along, across)) => vec3(F64(along) * 50.0, F64(across) / 1000.0, 0.0))
   expect has_one_verdict_in_every_order(positions)
 }
+
+// The tests below judge by the height of a triangle, and not by the program's formula. Their points
+// are in whole tenths of a millimetre, so a triangle's area loses nothing to cancellation.
+type Point = [Int; 3]
+
+fn length_of(parts: Point) -> F64 { vec3(F64(parts[0]), F64(parts[1]), F64(parts[2])).length() }
+fn between(a: Point, b: Point) -> Point { [b[0] - a[0], b[1] - a[1], b[2] - a[2]] }
+
+fn longest_side(a: Point, b: Point, c: Point) -> F64 {
+  max(length_of(between(a, b)), max(length_of(between(b, c)), length_of(between(c, a))))
+}
+
+// Returns the height over the longest side, which is the width of the narrowest strip around it.
+fn height(a: Point, b: Point, c: Point) -> F64 {
+  (u, v) = (between(a, b), between(a, c))
+  twice_area =
+    length_of([u[1] * v[2] - u[2] * v[1], u[2] * v[0] - u[0] * v[2], u[0] * v[1] - u[1] * v[0]])
+  if twice_area == 0.0 { 0.0 } else { twice_area / longest_side(a, b, c) }
+}
+
+fn tolerance_for(length: F64) -> F64 { max(20.0, length / 1e6) }
+
+// A station is some steps along a line, and then off it by up to 13 mm on each axis.
+data Place { steps: i8, offset: [i8; 3] }
+
+// The networks run from a few millimetres across to about 50 km.
+table Spacing | step: Int | offset: Int {
+  huddled     | 1         | 1
+  short       | 100       | 1
+  long        | 10_000    | 8
+}
+
+fn points_near_line(direction: [i8; 3], spacing: Spacing, places: [Place]) -> List<Point> {
+  places.map(place => {
+    var point: Point = [39_098_330_180, -1_470_971_380, 50_203_224_790]
+    for axis in 0..3 {
+      point[axis] += Int(direction[axis]) * Int(place.steps) * spacing.step
+        + Int(place.offset[axis]) * spacing.offset
+    }
+
+    point
+  })
+}
+
+fn in_metres(points: [Point]) -> List<Vector> {
+  points.map(point => vec3(F64(point[0]), F64(point[1]), F64(point[2])) / 1e4)
+}
+
+test "three stations are on one line just if their triangle is within the tolerance" (
+  direction: [i8; 3],
+  spacing: Spacing,
+  places: [Place; 3],
+) {
+  points = points_near_line(direction, spacing, places)
+  [a, b, c] = points else panic("there are three")
+  excess = height(a, b, c) - tolerance_for(longest_side(a, b, c))
+
+  // A float holds these coordinates to a nanometre, so a height within 0.1 µm may go either way.
+  if excess.abs() > 0.001 { expect is_on_one_line(in_metres(points)) == (excess < 0.0) }
+}
+
+test "stations that no line comes near are never on one" (
+  direction: [i8; 3],
+  spacing: Spacing,
+  places: [Place; 6],
+) {
+  points = points_near_line(direction, spacing, places)
+  var widest = 0.0, longest = 0.0
+  for a in points {
+    for b in points {
+      for c in points {
+        widest = max(widest, height(a, b, c))
+        longest = max(longest, longest_side(a, b, c))
+      }
+    }
+  }
+
+  // If every station were near some line, each triangle would fit in a strip of twice the
+  // tolerance.
+  if widest > 2.0 * tolerance_for(longest) + 0.001 { expect not is_on_one_line(in_metres(points)) }
+}
+
+test "a line is found at any length, out to the largest coordinates" (
+  start: [i8; 3],
+  direction: [i8; 3],
+  steps: List<i8>,
+) {
+  spacing = each(1e-6, 1e-3, 1.0, 1e3, 3e4)
+  origin = vec3(F64(start[0]), F64(start[1]), F64(start[2])) * 3.9e6
+  step = vec3(F64(direction[0]), F64(direction[1]), F64(direction[2])) * spacing
+  expect is_on_one_line(steps.map(n => origin + step * F64(n)))
+}
