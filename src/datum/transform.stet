@@ -66,6 +66,14 @@ pub fn Transform.small_angle_error(self) -> F64 {
 pub data OutOfRange { id: Text }
 
 pub fn Transform.apply_to_all(self, source: Stations) -> Stations {
+  // Every station is moved, and they keep their order.
+  claim if succeeds {
+    result.keys() == source.keys()
+      and every id, position in source { identical(result.get(id), some(@apply(position))) }
+  }
+
+  claim fails == any _, position in source { is_out_of_range(@apply(position)) }
+
   var target = Stations()
   for id, position in source {
     moved = @apply(position)
@@ -74,6 +82,10 @@ pub fn Transform.apply_to_all(self, source: Stations) -> Stations {
   }
 
   target
+}
+
+spec fn is_out_of_range(position: Vector) -> Bool {
+  not (position.x.abs() <= 1e9 and position.y.abs() <= 1e9 and position.z.abs() <= 1e9)
 }
 
 // The two results are the same in every bit.

@@ -54,6 +54,17 @@ pub fn fit(pairs: [Pair], convention: Convention, threshold: Distance) -> Fit {
     }
   }
 
+  // The residuals are what's left by applying the record that's returned.
+  claim if succeeds {
+    every i, residual in result.residuals {
+      miss = pairs[i].target - Transform.of(result.record).apply(pairs[i].source)
+      is_rounded(residual.x, miss.x)
+        and is_rounded(residual.y, miss.y)
+        and is_rounded(residual.z, miss.z)
+        and is_rounded(residual.length, miss.length())
+    }
+  }
+
   if pairs.size < 3 { fail Refusal.too_few_stations }
   if is_on_one_line(pairs.map(pair => pair.source)) { fail Refusal.source_on_one_line }
   if is_on_one_line(pairs.map(pair => pair.target)) { fail Refusal.target_on_one_line }
@@ -68,6 +79,10 @@ pub fn fit(pairs: [Pair], convention: Convention, threshold: Distance) -> Fit {
     residuals: pairs.map(pair => residual_of(pair, applied, threshold)),
     rms: distance((squares / F64(pairs.size)).sqrt()),
   }
+}
+
+spec fn is_rounded(reported: Distance, metres: F64) -> Bool {
+  Distance.from_float(metres, :half_even) == reported
 }
 
 // Rounding the scale moves the earth's surface by up to 3 mm. So the shift is worked out last, from
