@@ -49,6 +49,20 @@ ConvertOptions is cli.Cli { to as "--to", out as "-o --out FILE" }
 // The ways that a run can fail. Each one holds the message for the user.
 type Failure = refused(Text) | bad_input(Text) | write_failed(Text)
 
+// No run overwrites an input. Each file that it has read was found not to be the output, and it
+// reads no more once it has begun to write. These cover any command that's added later, too.
+claim before io.save_or_print(out, _) {
+  if out is some(output) {
+    every io.read(input, _) returned _ { io.is_same_file(input, output) returned false }
+  }
+}
+
+claim before io.read(_, _) { io.save_or_print never called }
+
+// The only way to write is the one that replaces a file all at once.
+claim never uses files except [io.read, io.is_same_file, io.save_or_print]
+claim never uses io.save_or_print except [write]
+
 fn read_file(file: cli.File) -> List<u8> {
   io.read(file.path()) catch e { fail Failure.bad_input(e.unquoted()) }
 }

@@ -33,6 +33,13 @@ ln -s pv.json link.json
 expect_exit 2 "$PROGRAM" convert pv.json --to coordinate-frame --out link.json
 expect_text err 'would overwrite the input'
 
+expect_exit 2 "$PROGRAM" convert link.json --to coordinate-frame --out pv.json
+expect_text err 'would overwrite the input'
+
+ln pv.json second_name.json
+expect_exit 2 "$PROGRAM" convert pv.json --to coordinate-frame --out second_name.json
+expect_text err 'would overwrite the input'
+
 expect_exit 2 "$PROGRAM" convert missing --to position-vector
 expect_text err 'no such file or folder'
 
