@@ -64,10 +64,18 @@ claim never uses files except [io.read, io.is_same_file, io.save_or_print]
 claim never uses io.save_or_print except [write]
 
 fn read_file(file: cli.File) -> List<u8> {
+  claim if succeeds {
+    any io.read(path, _) returned contents { path == file.path() and result == contents }
+  }
+
   io.read(file.path()) catch e { fail Failure.bad_input(e.unquoted()) }
 }
 
 fn read_parameters(file: cli.File) -> Parameters {
+  claim if succeeds {
+    any read_file(from) returned bytes { from == file and parameter_file.decode(bytes) == result }
+  }
+
   contents = read_file(file)
   parameter_file.decode(contents) catch e {
     fail Failure.bad_input("{file.text()}: {parameter_file.explain(contents, e)}")
@@ -75,6 +83,12 @@ fn read_parameters(file: cli.File) -> Parameters {
 }
 
 fn read_stations(file: cli.File) -> Stations {
+  claim if succeeds {
+    any read_file(from) returned bytes {
+      from == file and identical(coordinate_file.decode(bytes), result)
+    }
+  }
+
   contents = read_file(file)
   coordinate_file.decode(contents) catch e { fail Failure.bad_input("{file.text()}: {e.message}") }
 }
@@ -92,6 +106,9 @@ fn refuse_to_overwrite(input: cli.File, out: cli.File?) {
 
 // Replaces the file all at once, or prints the text if there's no file.
 fn write(text: Str, out: cli.File?) {
+  claim before io.save_or_print(path, _) { path == out?.path() }
+  claim if succeeds { io.save_or_print returned _ }
+
   io.save_or_print(out?.path(), add => add(text)) catch e {
     fail Failure.write_failed("couldn't write the output: {e.unquoted()}")
   }
@@ -102,13 +119,38 @@ fn warn_of_large_rotation(record: Parameters) {
   io.print_error("datumfit: warning: {warning}")
 }
 
+spec fn was_read(file: cli.File, positions: Stations) -> Bool {
+  any read_stations(from) returned found { from == file and identical(found, positions) }
+}
+
 fn run_fit(source_file: cli.File, target_file: cli.File, options: FitOptions) {
-  // The fit gets just the matched stations, and no file is written unless it succeeded.
-  claim before fitting.fit(pairs, _, _) {
-    any match_by_id(_, _) returned matching { identical(pairs, matching.pairs[..]) }
+  // The first file is the source, and the second is the target.
+  claim before match_by_id(source, target) {
+    was_read(source_file, source) and was_read(target_file, target)
   }
 
-  claim before write(_, out) { out is none or fitting.fit returned _ }
+  // The fit gets just the matched stations, and the user's convention and threshold. By then the
+  // unmatched ids have been listed, so they are even if it's refused.
+  claim before fitting.fit(pairs, convention, threshold) {
+    convention == options.convention
+      and threshold == options.threshold
+      and any match_by_id(_, _) returned matching {
+        identical(pairs, matching.pairs[..])
+          and write(report.of_matching(matching), none) returned _
+      }
+  }
+
+  // No file is written but --out, which gets that fit's record once its report has been printed.
+  claim before write(text, out) {
+    out is none
+      or (out == options.out and any fitting.fit(_, _, _) returned found {
+        text == parameter_file.encode(found.record)
+          and write(report.of_fit(found, options.threshold), none) returned _
+      })
+  }
+
+  claim if succeeds { write(out: some(options.out)) returned _ }
+  claim fitting.fit.calls.size <= 1
   claim never uses files except [files.read, write]
 
   refuse_to_overwrite(source_file, options.out)
@@ -127,6 +169,18 @@ fn run_fit(source_file: cli.File, target_file: cli.File, options: FitOptions) {
 }
 
 fn run_apply(parameters_file: cli.File, stations_file: cli.File, options: ApplyOptions) {
+  // It writes the second file's stations, moved by the first file's record.
+  claim before write(text, out) {
+    out == options.out and any read_parameters(first) returned given {
+      first == parameters_file and any read_stations(second) returned positions {
+        second == stations_file
+          and text == coordinate_file.encode(Transform.of(given).apply_to_all(positions))
+      }
+    }
+  }
+
+  claim if succeeds { write returned _ }
+
   refuse_to_overwrite(parameters_file, options.out)
   refuse_to_overwrite(stations_file, options.out)
   record = read_parameters(parameters_file)
@@ -140,12 +194,27 @@ fn run_apply(parameters_file: cli.File, stations_file: cli.File, options: ApplyO
 }
 
 fn run_convert(file: cli.File, options: ConvertOptions) {
+  // It writes the file's record, in the convention that was asked for.
+  claim before write(text, out) {
+    out == options.out and any read_parameters(from) returned given {
+      from == file and text == parameter_file.encode(given.in_convention(options.to))
+    }
+  }
+
+  claim if succeeds { write returned _ }
+
   refuse_to_overwrite(file, options.out)
   record = read_parameters(file)
   write(parameter_file.encode(record.in_convention(options.to)), options.out)
 }
 
 fn run(command: Command) {
+  // Each command gets its own files, in the order that they were given.
+  claim before run_fit(first, second, given) { command == :fit(first, second, given) }
+  claim before run_apply(first, second, given) { command == :apply(first, second, given) }
+  claim before run_convert(first, given) { command == :convert(first, given) }
+  claim never uses write except [run_fit, run_apply, run_convert]
+
   match command {
     :fit(source_file, target_file, options) => run_fit(source_file, target_file, options)
     :apply(parameters_file, stations_file, options) =>
@@ -159,6 +228,9 @@ fn report_error(exit_code: u8, message: Str) -> u8 {
 }
 
 fn main() -> u8 {
+  claim before run(given) { cli.read<Command> returned given }
+  claim if run failed _ { result != 0 }
+
   command = cli.read<Command>("datumfit", reject_repeats: true) catch e { return cli.report(e) }
   run(command) catch failure {
     return match failure {
