@@ -11,13 +11,25 @@ type Arcseconds = Decimal(6)
 type PartsPerMillion = Decimal(3)
 
 pub fn of_matching(matched: Matching) -> Text {
+  // Every unmatched id is listed, under its own file's heading.
+  claim result.bytes
+    == "Stations in both files: {matched.pairs.size}\n".bytes
+      + "Only in the source file: {matched.only_in_source.size}\n".bytes
+      + line_for_each(matched.only_in_source)
+      + "Only in the target file: {matched.only_in_target.size}\n".bytes
+      + line_for_each(matched.only_in_target)
+
   "Stations in both files: {matched.pairs.size}\n"
     + id_list("Only in the source file", matched.only_in_source)
     + id_list("Only in the target file", matched.only_in_target)
 }
 
+spec fn line_for_each(ids: [Text]) -> [u8] { ids.flat_map(id => "  {id}\n".bytes) }
+
 // An id may have spaces or commas in it, so each gets a line.
 fn id_list(title: Str, ids: [Text]) -> Text {
+  claim result.bytes == "{title}: {ids.size}\n".bytes + line_for_each(ids)
+
   var text = "{title}: {ids.size}\n"
   for id in ids { text.add("  {id}\n") }
   text
