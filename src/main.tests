@@ -124,6 +124,16 @@ test "fit needs a convention, and a threshold that isn't negative" with scenario
   })
 }
 
+test "a threshold isn't rounded, and an option can't be given twice" with scenarios {
+  with_tool(() => {
+    expect run_command("{fit_example} --convention position-vector --threshold 0.00005")
+      == refused(2, "--threshold has to be a number with at most 4 decimal places (see --help)")
+    expect run_command("{fit_example} --convention position-vector --convention coordinate-frame")
+      == refused(2, "--convention was given twice (see --help)")
+    expect scenarios.read_file("new") is none
+  })
+}
+
 test "a refused fit still lists the unmatched ids, and leaves the old file" with scenarios {
   with_tool(() => {
     write_file("new", "an earlier result")
@@ -142,6 +152,21 @@ test "a refused fit still lists the unmatched ids, and leaves the old file" with
     }
 
     expect scenarios.read_file("new") == "an earlier result"
+  })
+}
+
+test "stations near a line get the same answer, in whatever order either file lists them"
+    with scenarios {
+  rows: List<Text> = ["A,0,0.001,0", "B,50,0.003,0", "C,100,0,0", "D,100,0.002,0"]
+  (source_order, target_order) =
+    (each([0, 1, 3, 2], [3, 2, 1, 0]), each([0, 1, 2, 3], [1, 3, 0, 2]))
+  with_tool(() => {
+    write_file("listed", "id,x,y,z\n" + rows.join("\n"))
+    write_file("a", "id,x,y,z\n" + source_order.map(i => rows[i]).join("\n"))
+    write_file("b", "id,x,y,z\n" + target_order.map(i => rows[i]).join("\n"))
+    as_listed = run_command("fit listed listed --convention position-vector --out new")
+    reordered = run_command("fit a b --convention position-vector --out new")
+    expect (reordered.exit_code, reordered.stderr) == (as_listed.exit_code, as_listed.stderr)
   })
 }
 

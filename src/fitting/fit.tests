@@ -148,3 +148,36 @@ test "a scale or a shift that a record can't hold is refused" {
 
   expect fit(pairs, :position_vector, 0) fails :out_of_range
 }
+
+// From a huddle to the largest coordinates that a file may have.
+table Extent | origin: F64 | step: F64 {
+  huddle     | 0.0         | 1e-4
+  far_huddle | 9.9e8       | 1e-4
+  site       | 4e6         | 1.0
+  space      | 0.0         | 7.8e6
+}
+
+fn Extent.position(self, steps: [i8; 3]) -> Vector {
+  vec3(F64(steps[0]), F64(steps[1]), F64(steps[2])).map(count => @origin + count * @step)
+}
+
+test "unrelated files of any size are refused, or fitted no worse than by their centre alone" (
+  rows: List<([i8; 3], [i8; 3])>,
+  source_extent: Extent,
+  target_extent: Extent,
+) {
+  pairs = rows.map(((source, target)) => Pair {
+    id: "",
+    source: source_extent.position(source),
+    target: target_extent.position(target),
+  })
+
+  found = fit(pairs, :position_vector, 0) catch _ { return }
+  var centre = Vector.zero()
+  for pair in pairs { centre += pair.target / F64(pairs.size) }
+  spread = (pairs.sum(pair => (pair.target - centre).length_squared()) / F64(pairs.size)).sqrt()
+
+  // Rounding the scale moves a station by up to half a billionth of the sources' width.
+  rounding = 0.5e-9 * 442.0 * source_extent.step + 0.001
+  expect F64(found.rms) <= spread + rounding
+}

@@ -46,6 +46,7 @@ test refusal {
   "20489", "-1000000000"                  => `"scale_ppb": must be at least -999999999`
   "125.157000", "125.1570001"             => `"ty_m": must have at most 6 digits after the point`
   "rx_uas", "rx_arcsec"                   => "line 6: the name at column 3 isn't allowed here. Did you mean rx_uas?"
+  "20489", `20489, "epoch": 2020`         => "line 9: the name at column 23 isn't allowed here"
   "20489", `20489, "scale_ppb": 0`        => `"scale_ppb": appears twice`
   "}", ""                                 => "must be JSON, but ends too soon"
 }
