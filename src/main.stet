@@ -106,10 +106,18 @@ fn refuse_to_overwrite(input: cli.File, out: cli.File?) {
 
 // Replaces the file all at once, or prints the text if there's no file.
 fn write(text: Str, out: cli.File?) {
-  claim before io.save_or_print(path, _) { path == out?.path() }
-  claim if succeeds { io.save_or_print returned _ }
+  claim before io.save_or_print(path, _) { out is some(file) and path == file.path() }
+  claim before io.write_stdout(bytes) { out is none and bytes == text.bytes }
+  claim if succeeds { io.save_or_print returned _ or io.write_stdout returned _ }
 
-  io.save_or_print(out?.path(), add => add(text)) catch e {
+  // `save_or_print` can print too, but a closed pipe would then end the run without a message.
+  {
+    if out is some(file) {
+      io.save_or_print(file.path(), add => add(text))
+    } else {
+      io.write_stdout(text)
+    }
+  } catch e {
     fail Failure.write_failed("couldn't write the output: {e.unquoted()}")
   }
 }

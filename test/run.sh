@@ -43,5 +43,16 @@ expect_text err 'would overwrite the input'
 expect_exit 2 "$PROGRAM" convert missing --to position-vector
 expect_text err 'no such file or folder'
 
+# A report that's cut off leaves no parameter file. This one is far longer than a pipe can hold.
+awk 'BEGIN { print "id,x,y,z"; for (i = 0; i < 50000; i++) print i "," i % 100 "," i % 37 ",0" }' > many.csv
+{
+  code=0
+  "$PROGRAM" fit many.csv many.csv --convention position-vector --out cut.json 2> err || code=$?
+  echo "exit code $code" > status
+} | head -n 5 > out
+expect_text status 'exit code 3'
+expect_text err "couldn't write the output"
+[ ! -e cut.json ] || { echo "the parameter file was written without its report"; exit 1; }
+
 expect_exit 0 "$PROGRAM" --help
 expect_text out usage
