@@ -8,10 +8,11 @@ const tolerance_metres = 0.002
 const tolerance_per_metre = 1e-6
 
 internal fn is_on_one_line(positions: [Vector]) -> Bool {
-  // Either verdict is about the line through two of the stations, as NOTES.md defines it.
+  // Either verdict is about the line through two stations at the ends.
   claim positions.is_empty() or any a in positions {
     any b in positions {
-      is_farthest(positions, a, b)
+      any other in positions { is_farthest(positions, other, a) }
+        and is_farthest(positions, a, b)
         and result == every position in positions { is_near_line(position, a, b) }
     }
   }
@@ -36,6 +37,7 @@ internal fn is_on_one_line(positions: [Vector]) -> Bool {
 fn farthest(positions: [Vector], from: Vector) -> Vector {
   claim any position in positions { identical(position, result) }
   claim is_farthest(positions, from, result)
+  claim every other in positions { rank(other, from) <= rank(result, from) }
 
   positions.max_by(position => rank(position, from)) else panic("there's at least one position")
 }
@@ -62,4 +64,21 @@ pub proof fn order_does_not_matter(listed: [Vector], reordered: [Vector]) {
   require is_permutation(listed, reordered)
 
   claim is_on_one_line(listed) == is_on_one_line(reordered)
+
+  // Each of the three searches finds the same station in both lists.
+  permutation_has_same_items(listed, reordered)
+  permutation_size(listed, reordered)
+  if not listed.is_empty() {
+    same_farthest(listed, reordered, Vector.zero())
+    same_farthest(listed, reordered, farthest(listed, Vector.zero()))
+    same_farthest(listed, reordered, farthest(listed, farthest(listed, Vector.zero())))
+  }
+}
+
+proof fn same_farthest(listed: [Vector], reordered: [Vector], from: Vector) {
+  require is_permutation(listed, reordered), not listed.is_empty(), not reordered.is_empty()
+
+  claim identical(farthest(listed, from), farthest(reordered, from))
+
+  permutation_has_same_items(listed, reordered)
 }
