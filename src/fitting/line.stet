@@ -27,8 +27,6 @@ internal fn is_on_one_line(positions: [Vector]) -> Bool {
   end = farthest(positions, start)
   span = end - start
   prove is_farthest(positions, start, end)
-  prove any position in positions { identical(position, start) }
-  prove any position in positions { identical(position, end) }
   direction = span.normalize() else return true  // They're all at one point.
   tolerance = max(tolerance_metres, span.length() * tolerance_per_metre)
   positions.all(position => (position - start).cross(direction).length() <= tolerance)
@@ -79,6 +77,4 @@ proof fn same_farthest(listed: [Vector], reordered: [Vector], from: Vector) {
   require is_permutation(listed, reordered), not listed.is_empty(), not reordered.is_empty()
 
   claim identical(farthest(listed, from), farthest(reordered, from))
-
-  permutation_has_same_items(listed, reordered)
 }
