@@ -221,6 +221,10 @@ fn run(command: Command) {
   claim before run_fit(first, second, given) { command == :fit(first, second, given) }
   claim before run_apply(first, second, given) { command == :apply(first, second, given) }
   claim before run_convert(first, given) { command == :convert(first, given) }
+  claim if succeeds {
+    run_fit returned _ or run_apply returned _ or run_convert returned _
+  }
+
   claim never uses write except [run_fit, run_apply, run_convert]
 
   match command {
@@ -238,6 +242,7 @@ fn report_error(exit_code: u8, message: Str) -> u8 {
 fn main() -> u8 {
   claim before run(given) { cli.read<Command> returned given }
   claim if run failed _ { result != 0 }
+  claim run called or cli.read<Command> failed _
 
   command = cli.read<Command>("datumfit", reject_repeats: true) catch e { return cli.report(e) }
   run(command) catch failure {
