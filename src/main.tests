@@ -252,6 +252,28 @@ test "a file that can't be written is reported" with scenarios {
   })
 }
 
+test "an output that the user may not look at is a failed write, and not a bad input"
+    with scenarios {
+  writer = each(Writer.all)
+  with_tool(() => {
+    write_file("theirs/new", "an earlier result")
+    scenarios.main_host().edit_disk(disk => { disk.denied = ["theirs/new"] })
+    result = run_command("{writer.arguments} --out theirs/new")
+    expect (result.exit_code, result.stderr)
+      == (3, "datumfit: couldn't write the output: theirs/new: access is denied\n")
+  })
+}
+
+test "an input that the user may not look at is a bad input" with scenarios {
+  writer = each(Writer.all)
+  with_tool(() => {
+    for input in writer.inputs {
+      scenarios.main_host().edit_disk(disk => { disk.denied = [Text(input)] })
+      expect run_command("{writer.arguments} --out new") == refused(2, "{input}: access is denied")
+    }
+  })
+}
+
 test "whatever fails, the output is the old file or the new one" with scenarios {
   writer = each(Writer.all)
   with_tool(() => {
