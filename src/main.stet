@@ -225,6 +225,10 @@ fn run(command: Command) {
     run_fit returned _ or run_apply returned _ or run_convert returned _
   }
 
+  // The inputs get the blame exactly if one couldn't be read, or would have been overwritten.
+  claim (fails Failure.bad_input(_))
+    == (read_stations failed _ or read_parameters failed _ or io.is_same_file returned true)
+
   claim never uses write except [run_fit, run_apply, run_convert]
 
   match command {
@@ -242,6 +246,9 @@ fn report_error(exit_code: u8, message: Str) -> u8 {
 fn main() -> u8 {
   claim before run(given) { cli.read<Command> returned given }
   claim if run failed _ { result != 0 }
+  claim if run failed :refused(_) { result == 1 }
+  claim if run failed :bad_input(_) { result == 2 }
+  claim if run failed :write_failed(_) { result == 3 }
   claim run called or cli.read<Command> failed _
 
   command = cli.read<Command>("datumfit", reject_repeats: true) catch e { return cli.report(e) }
