@@ -93,12 +93,14 @@ fn read_stations(file: cli.File) -> Stations {
   coordinate_file.decode(contents) catch e { fail Failure.bad_input("{file.text()}: {e.message}") }
 }
 
+fn write_failure(cause: io.Error) -> Failure {
+  :write_failed("couldn't write the output: {cause.unquoted()}")
+}
+
+// Call this after reading the input, so that a failure to compare the two is the output's fault.
 fn refuse_to_overwrite(input: cli.File, out: cli.File?) {
   output = out else return
-  is_input = io.is_same_file(input.path(), output.path()) catch e {
-    fail Failure.bad_input(e.unquoted())
-  }
-
+  is_input = io.is_same_file(input.path(), output.path()) catch e { fail write_failure(e) }
   if is_input {
     fail Failure.bad_input("--out would overwrite the input {input.text()}")
   }
@@ -118,7 +120,7 @@ fn write(text: Str, out: cli.File?) {
       io.write_stdout(text)
     }
   } catch e {
-    fail Failure.write_failed("couldn't write the output: {e.unquoted()}")
+    fail write_failure(e)
   }
 }
 
@@ -161,9 +163,9 @@ fn run_fit(source_file: cli.File, target_file: cli.File, options: FitOptions) {
   claim fitting.fit.calls.size <= 1
   claim never uses files except [files.read, write]
 
+  matched = match_by_id(read_stations(source_file), read_stations(target_file))
   refuse_to_overwrite(source_file, options.out)
   refuse_to_overwrite(target_file, options.out)
-  matched = match_by_id(read_stations(source_file), read_stations(target_file))
 
   // This comes before the fit, since mistyped ids are the likeliest reason for too few stations.
   write(report.of_matching(matched), none)
@@ -189,10 +191,10 @@ fn run_apply(parameters_file: cli.File, stations_file: cli.File, options: ApplyO
 
   claim if succeeds { write returned _ }
 
-  refuse_to_overwrite(parameters_file, options.out)
-  refuse_to_overwrite(stations_file, options.out)
   record = read_parameters(parameters_file)
   source = read_stations(stations_file)
+  refuse_to_overwrite(parameters_file, options.out)
+  refuse_to_overwrite(stations_file, options.out)
   target = Transform.of(record).apply_to_all(source) catch e {
     fail Failure.refused("station {e.id} would be moved beyond the largest coordinate")
   }
@@ -211,8 +213,8 @@ fn run_convert(file: cli.File, options: ConvertOptions) {
 
   claim if succeeds { write returned _ }
 
-  refuse_to_overwrite(file, options.out)
   record = read_parameters(file)
+  refuse_to_overwrite(file, options.out)
   write(parameter_file.encode(record.in_convention(options.to)), options.out)
 }
 
