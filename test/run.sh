@@ -54,5 +54,13 @@ expect_text status 'exit code 3'
 expect_text err "couldn't write the output"
 [ ! -e cut.json ] || { echo "the parameter file was written without its report"; exit 1; }
 
+# Descriptor 4 is a pipe that nobody reads.
+mkfifo pipe
+exec 3<> pipe 4> pipe 3<&-
+into_closed_pipe() { "$@" >&4; }
+
+expect_exit 3 into_closed_pipe "$PROGRAM" convert pv.json --to coordinate-frame --out /dev/stdout
+expect_exit 3 into_closed_pipe "$PROGRAM" --help
+
 expect_exit 0 "$PROGRAM" --help
 expect_text out usage
