@@ -58,9 +58,31 @@ expect_text err "couldn't write the output"
 mkfifo pipe
 exec 3<> pipe 4> pipe 3<&-
 into_closed_pipe() { "$@" >&4; }
+into_read_only_file() { "$@" 1< published.json; }
 
-expect_exit 3 into_closed_pipe "$PROGRAM" convert pv.json --to coordinate-frame --out /dev/stdout
-expect_exit 3 into_closed_pipe "$PROGRAM" --help
+expect_lost_output_reported() {
+  for sink in into_closed_pipe into_read_only_file; do
+    expect_exit 3 $sink "$PROGRAM" "$@"
+    expect_text err "couldn't write the output"
+  done
+}
+
+# Whatever is printed, and whichever way it was asked for, its loss is reported.
+printf 'id,x,y,z\nA,9,0,0\nB,0,9,0\nC,0,0,9\n' > few.csv
+for command in 'apply pv.json few.csv' 'convert pv.json --to coordinate-frame'; do
+  "$PROGRAM" $command > printed
+  expect_lost_output_reported $command
+  for name in /dev/stdout /dev/fd/1 /dev/./stdout /./dev/fd/././1 /dev//stdout; do
+    expect_exit 0 "$PROGRAM" $command --out $name
+    diff printed out
+    expect_lost_output_reported $command --out $name
+  done
+done
+
+expect_lost_output_reported fit few.csv few.csv --convention position-vector --out /dev/stdout
+for command in '' fit apply convert; do
+  expect_lost_output_reported $command --help
+done
 
 expect_exit 0 "$PROGRAM" --help
 expect_text out usage
