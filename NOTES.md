@@ -26,5 +26,5 @@
 - Residuals are rounded to 0.1 mm before they're compared with the threshold, which can have up to four decimals.
 - Stations on one line in either file are refused. So is a fit whose scale or shift a record can't hold.
 - A refused fit still lists the unmatched ids.
-- If the report can't be printed in full, as when `| head` cuts off a long one, the parameter file isn't written. Any command whose printing is cut off says so, and exits with 3. Only with `--out /dev/stdout` does a closed pipe end it quietly, with 141.
+- If the report can't be printed in full, as when `| head` cuts off a long one, the parameter file isn't written. Any command whose printing is cut off says so, and exits with 3, even with `--help` or `--out /dev/stdout`.
 - `--out` replaces an existing file. An option that's given twice is refused.

@@ -106,15 +106,26 @@ fn refuse_to_overwrite(input: cli.File, out: cli.File?) {
   }
 }
 
+// These are the names for which `io.save_or_print` would print.
+fn is_standard_output(file: cli.File) -> Bool {
+  var name = Text(file.text())
+  while name.contains("/./") { name = name.replace("/./", "/") }
+  name == "/dev/stdout" or name == "/dev/fd/1"
+}
+
 // Replaces the file all at once, or prints the text if there's no file.
 fn write(text: Str, out: cli.File?) {
   claim before io.save_or_print(path, _) { out is some(file) and path == file.path() }
-  claim before io.write_stdout(bytes) { out is none and bytes == text.bytes }
+  claim before io.write_stdout(bytes) { bytes == text.bytes }
+  claim before io.write_stdout(_) {
+    if out is some(file) { is_standard_output(file) }
+  }
+
   claim if succeeds { io.save_or_print returned _ or io.write_stdout returned _ }
 
   // `save_or_print` can print too, but a closed pipe would then end the run without a message.
   {
-    if out is some(file) {
+    if out is some(file) and not is_standard_output(file) {
       io.save_or_print(file.path(), add => add(text))
     } else {
       io.write_stdout(text)
@@ -241,7 +252,13 @@ fn run(command: Command) {
   }
 }
 
-fn report_error(exit_code: u8, message: Str) -> u8 {
+fn report_failure(failure: Failure) -> u8 {
+  (exit_code, message): (u8, Str) = match failure {
+    :refused(text) => (1, text)
+    :bad_input(text) => (2, text)
+    :write_failed(text) => (3, text)
+  }
+
   io.report(exit_code, "datumfit: {system.unquoted_line(message)}")
 }
 
@@ -253,14 +270,15 @@ fn main() -> u8 {
   claim if run failed :write_failed(_) { result == 3 }
   claim run called or cli.read<Command> failed _
 
-  command = cli.read<Command>("datumfit", reject_repeats: true) catch e { return cli.report(e) }
-  run(command) catch failure {
-    return match failure {
-      :refused(message) => report_error(1, message)
-      :bad_input(message) => report_error(2, message)
-      :write_failed(message) => report_error(3, message)
-    }
+  command = cli.read<Command>("datumfit", reject_repeats: true, prints_help: false) catch e {
+    if e.reason is not :help { return cli.report(e) }
+
+    // `cli` could print the help, but wouldn't exit with 3 if it was lost.
+    help = e.help.map(line => "{line}\n").join("")
+    write(help, none) catch failure { return report_failure(failure) }
+    return 0
   }
 
+  run(command) catch failure { return report_failure(failure) }
   0
 }

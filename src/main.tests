@@ -242,6 +242,15 @@ test "no command overwrites one of its inputs" with scenarios {
   })
 }
 
+test "a file whose name is only like standard output's is saved" with scenarios {
+  out = each("dev/stdout", "./dev/stdout", ".//dev/stdout", "dev/./stdout")
+  with_tool(() => {
+    write_file("dev/stdout", "an earlier result")
+    expect run_command("convert pv.json --to coordinate-frame --out {out}") == CommandResult {}
+    expect scenarios.read_file("dev/stdout") == coordinate_frame_file
+  })
+}
+
 test "a file that can't be written is reported" with scenarios {
   writer = each(Writer.all)
   with_tool(() => {
