@@ -24,6 +24,7 @@
 - All stations have the same weight, and the errors are taken to be in the target. So swapping the files gives nearly the inverse transformation, but not exactly.
 - The shifts are fitted after the rotations and the scale have been rounded, and make up for that rounding.
 - Residuals are rounded to 0.1 mm before they're compared with the threshold, which can have up to four decimals.
+- In the table of residuals, an id that's wider than 40 columns pushes its own numbers to the right, and doesn't widen the other rows.
 - Stations on one line in either file are refused. So is a fit whose scale or shift a record can't hold.
 - A refused fit still lists the unmatched ids.
 - If the report can't be printed in full, as when `| head` cuts off a long one, the parameter file isn't written. Any command whose printing is cut off says so, and exits with 3, even with `--help` or `--out /dev/stdout`.

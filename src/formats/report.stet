@@ -67,19 +67,25 @@ fn parameter_table(record: Parameters) -> Text {
   unicode.format_table(rows, [:left, :right])
 }
 
+// A wider id sticks out of its column. Otherwise one such id would be paid for in every row.
+const max_id_column_width = 40
+
 fn residual_table(residuals: [Residual]) -> Text {
-  var rows: List<List<Text>> = [["id", "dx", "dy", "dz", "length"]]
+  var id_width = "id".size
+  var rows: List<List<Text>> = [["dx", "dy", "dz", "length"]]
   for residual in residuals {
-    var row: List<Text> = [
-      residual.id,
-      "{residual.x}",
-      "{residual.y}",
-      "{residual.z}",
-      "{residual.length}",
-    ]
+    width = unicode.display_width(residual.id)
+    if width <= max_id_column_width { id_width = max(id_width, width) }
+    var row: List<Text> = ["{residual.x}", "{residual.y}", "{residual.z}", "{residual.length}"]
     if residual.is_outlier { row.push("OUTLIER") }
     rows.push(row)
   }
 
-  unicode.format_table(rows, [:left, :right, :right, :right, :right])
+  var text = ""
+  for i, numbers in unicode.format_table(rows, [:right, :right, :right, :right]).lines() {
+    id: Str = if i == 0 { "id" } else { residuals[i - 1].id }
+    text.add("{unicode.pad_end(id, id_width)}  {numbers}\n")
+  }
+
+  text
 }
