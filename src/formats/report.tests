@@ -1,3 +1,5 @@
+import ../datum/parameters { Rotation, Shift }
+
 fn residual_named(id: Str) -> Residual {
   Residual { id, x: 0.003, y: -0.004, z: 0, length: 0.005, is_outlier: false }
 }
@@ -40,4 +42,26 @@ test "each station has a row with its own numbers, whose size doesn't grow with 
       == "{residual.id} {residual.x} {residual.y} {residual.z} {residual.length}{flag}"
     expect lines[i + 1].size <= residual.id.size + 100
   }
+}
+
+fn warning_for(rotation: Rotation) -> Text? {
+  large_rotation_warning(Parameters {
+    convention: :position_vector,
+    shift: Shift { x: 0, y: 0, z: 0 },
+    rotation,
+    scale: 0,
+  })
+}
+
+test "the warning starts where the small-angle formula is a millimetre off" {
+  expect warning_for(Rotation { x: 0, y: 3_600_000, z: 0 }) is none
+  expect warning_for(Rotation { x: 0, y: 3_700_000, z: 0 }) is not none
+}
+
+test "the warning doesn't understate a rotation of more than half a turn" {
+  // This turns by 311°. The small-angle formula puts a station 39,500 km from where that does.
+  half_turn = parameters.microarcseconds_per_half_turn
+  warning =
+    warning_for(Rotation { x: half_turn, y: half_turn, z: half_turn }) else panic("it warns")
+  expect warning.words().any(word => word.to_float() is some(metres) and metres >= 39_500_000.0)
 }
