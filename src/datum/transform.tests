@@ -61,3 +61,20 @@ test "the small-angle formula is as far off as `small_angle_error` says" {
   difference = (ten_arcseconds.apply(on_equator) - linear).length()
   expect (ten_arcseconds.small_angle_error() - difference).abs() < 1e-8
 }
+
+test "the small-angle formula is never farther off than `small_angle_error` says" (
+  convention: Convention,
+  rotation: Rotation,
+  scale: i16,
+  direction: [i8; 3],
+) {
+  record = Parameters { ..turn(convention, rotation), scale: Int(scale) * 10_000 }
+  position =
+    vec3(F64(direction[0]), F64(direction[1]), F64(direction[2])).normalize_or_zero() * 6_378_137.0
+  sign = if convention == :position_vector { 1.0 } else { -1.0 }
+  radians = vec3(F64(rotation.x), F64(rotation.y), F64(rotation.z)) * (sign / 3.6e9).to_radians()
+  linear = (position + radians.cross(position)) * (1.0 + F64(record.scale) / 1e9)
+
+  // The micrometre is for rounding error.
+  expect moves(record, position, linear, Transform.of(record).small_angle_error() + 1e-6)
+}
