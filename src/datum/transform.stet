@@ -17,12 +17,15 @@ pub data Transform { shift: Vector, rotation: Quat<F64>, factor: F64 }
 pub fn Transform.of(record: Parameters) -> Transform {
   // A quaternion turns the position, and not the axes.
   turn = record.in_convention(:position_vector).rotation
-  radians = vec3(F64(turn.x), F64(turn.y), F64(turn.z)) * radians_per_microarcsecond
   Transform {
     shift: vec3(F64(record.shift.x), F64(record.shift.y), F64(record.shift.z)),
-    rotation: Quat.from_rotation_vector(radians),
+    rotation: Quat.from_rotation_vector(in_radians(turn)),
     factor: 1.0 + F64(record.scale) / F64(billion),
   }
+}
+
+fn in_radians(turn: Rotation) -> Vector {
+  vec3(F64(turn.x), F64(turn.y), F64(turn.z)) * radians_per_microarcsecond
 }
 
 // The three functions below go the other way, and round a part of a transform to a record's units.
@@ -58,8 +61,10 @@ const earth_radius_metres = 6_378_137.0
 
 // Most published parameters are meant for the small-angle formula, p + r × p, which leaves out the
 // square of the angle. Returns the most that this can matter on the earth's surface, in metres.
-pub fn Transform.small_angle_error(self) -> F64 {
-  @rotation.to_rotation_vector().length_squared() / 2.0 * earth_radius_metres * @factor
+pub fn small_angle_error(record: Parameters) -> F64 {
+  // The angle is the record's own, since a quaternion's would go the short way round.
+  angle_squared = in_radians(record.rotation).length_squared()
+  angle_squared / 2.0 * earth_radius_metres * Transform.of(record).factor
 }
 
 // The failure for a station that would land beyond the largest coordinate.

@@ -55,11 +55,11 @@ test "the same angles in the other convention undo a rotation of any size" (rota
 }
 
 test "the small-angle formula is as far off as `small_angle_error` says" {
-  ten_arcseconds = Transform.of(turn(:position_vector, Rotation { x: 0, y: 0, z: 10_000_000 }))
+  ten_arcseconds = turn(:position_vector, Rotation { x: 0, y: 0, z: 10_000_000 })
   on_equator = vec3(6_378_137.0, 0.0, 0.0)
   linear = on_equator + vec3(0.0, 0.0, (10.0 / 3600.0).to_radians()).cross(on_equator)
-  difference = (ten_arcseconds.apply(on_equator) - linear).length()
-  expect (ten_arcseconds.small_angle_error() - difference).abs() < 1e-8
+  difference = (Transform.of(ten_arcseconds).apply(on_equator) - linear).length()
+  expect (small_angle_error(ten_arcseconds) - difference).abs() < 1e-8
 }
 
 test "the small-angle formula is never farther off than `small_angle_error` says" (
@@ -76,5 +76,5 @@ test "the small-angle formula is never farther off than `small_angle_error` says
   linear = (position + radians.cross(position)) * (1.0 + F64(record.scale) / 1e9)
 
   // The micrometre is for rounding error.
-  expect moves(record, position, linear, Transform.of(record).small_angle_error() + 1e-6)
+  expect moves(record, position, linear, small_angle_error(record) + 1e-6)
 }

@@ -3,7 +3,7 @@ pub module
 
 import unicode
 import ../datum/parameters { Parameters }
-import ../datum/transform { Transform }
+import ../datum/transform { small_angle_error }
 import ../fitting/fit { Distance, Fit, Residual }
 import ../fitting/matching { Matching }
 
@@ -47,7 +47,7 @@ pub fn of_fit(fitted: Fit, threshold: Distance) -> Text {
 
 // Returns none unless other software may get coordinates that differ by a millimetre or more.
 pub fn large_rotation_warning(record: Parameters) -> Text? {
-  metres = Transform.of(record).small_angle_error()
+  metres = small_angle_error(record)
   if metres < 0.001 { return none }
   "the rotation is large, so software that uses the small-angle formula "
     + "may differ by up to {metres.to_fixed(4)} m"
