@@ -47,6 +47,15 @@ pub fn fit(pairs: [Pair], convention: Convention, threshold: Distance) -> Fit {
 
   claim if succeeds { result.record.convention == convention }
 
+  // The record is the solution for all of the stations. The convention only changes how it's
+  // written, and not where it moves them, and the threshold changes nothing.
+  claim if succeeds {
+    nearest_record(horn.solve(pairs)) is some(solved)
+      and identical(Transform.of(result.record), Transform.of(solved))
+  }
+
+  claim if fails Refusal.out_of_range { nearest_record(horn.solve(pairs)) is none }
+
   // Each station has its residual, and is flagged exactly if that's past the threshold.
   claim if succeeds {
     result.residuals.size == pairs.size and every i, residual in result.residuals {
