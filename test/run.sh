@@ -54,6 +54,11 @@ expect_text status 'exit code 3'
 expect_text err "couldn't write the output"
 [ ! -e cut.json ] || { echo "the parameter file was written without its report"; exit 1; }
 
+# No claim covers the text on its way into a file, so a long one is compared with what's printed.
+expect_exit 0 "$PROGRAM" apply pv.json many.csv --out moved.csv
+expect_exit 0 "$PROGRAM" apply pv.json many.csv
+cmp moved.csv out
+
 # Descriptor 4 is a pipe that nobody reads.
 mkfifo pipe
 exec 3<> pipe 4> pipe 3<&-
