@@ -1,9 +1,10 @@
 # Notes
 
 ## Open questions
+- **How straight is "on one line"?** Coordinates are rounded, so an exact test would almost never refuse. Stations count as on one line if all are within 2 mm of the line through the two at the ends, or within a millionth of the distance between those two if that's more. The ends are found by going from the station that's farthest from the earth's centre to the one that's farthest from it, and on to the one that's farthest from that. A tie is settled by the coordinates. **This lets through a line whose coordinates are given to the centimetre, or are a few millimetres out.** The turn about that line is then fitted to the errors. Of 100 such lines of 1 km, given to the centimetre, 98 were fitted. One had an RMS of 4 mm and no outliers, yet misplaced a station 100 m away by 84 m, and the only sign was the warning of a large rotation. Should the tolerance be larger, be an option, or grow with the residuals? A larger one would also refuse some thin networks that were measured well.
 - **Which formula do the three rotations belong to?** The spec asks for a quaternion, and for an exact conversion between the conventions. So they're taken as the parts of one rotation vector (axis times angle), and applied in full. Published parameters mostly assume the small-angle matrix (EPSG methods 9606 and 9607). On the earth's surface the two differ by under 0.1 mm for a rotation of 1″, and by up to 8 mm for 10″. Should `apply` offer the small-angle formula too?
-- **How straight is "on one line"?** Coordinates are rounded, so an exact test would almost never refuse. Stations count as on one line if all are within 2 mm of the line through the two at the ends, or within a millionth of the distance between those two if that's more. The ends are found by going from the station that's farthest from the earth's centre to the one that's farthest from it, and on to the one that's farthest from that. A tie is settled by the coordinates.
-- **Should outliers be left out of the fit?** The spec only says to flag them, so they stay in.
+- **Should outliers be left out of the fit?** The spec only says to flag them, so they stay in. A large blunder then spreads: with MILL another metre out, all seven stations in examples/ are flagged, though MILL's residual is by far the longest.
+- **Should a line break inside a cell be refused?** CSV allows one between quotes, and spreadsheets write them, so it's accepted in the columns that are ignored. But a `"` that's typed as a ditto mark on two rows makes one cell of all that's between them. The stations there are then missing without a word from `apply`, and `fit` lists them as only in the other file.
 
 ## Rules that must always hold
 1. Converting my parameters to the other convention and back gives exactly the record that I started with.
@@ -19,7 +20,7 @@
 - A coordinate file is refused whole if an id is empty, is repeated or has a control character, or if a coordinate is beyond ±10⁹ m, where a float would lose its micrometres. `apply` refuses to move a station beyond that.
 - Column names may be in any case. A row with nothing but spaces and commas is skipped, even above the header. Any other row needs as many cells as the header. Other columns are ignored, even if they share a name, and `apply` doesn't copy them.
 - `apply` keeps the stations' order, and rounds to the micrometre.
-- A parameter file is refused, and never rounded, if it has an unknown field, a shift with more than six decimals, a fractional rotation or scale, a rotation beyond ±180° or a scale factor of 0 or less.
+- A parameter file is refused, and never rounded, if it has an unknown field, a shift with more than six decimals, a fractional rotation or scale, a rotation beyond ±180° about any one axis, or a scale factor of 0 or less.
 - Converting to the convention that a record already has gives the same record.
 - All stations have the same weight, and the errors are taken to be in the target. So swapping the files gives nearly the inverse transformation, but not exactly.
 - The shifts are fitted after the rotations and the scale have been rounded, and make up for that rounding.
