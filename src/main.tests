@@ -155,6 +155,91 @@ test "a refused fit still lists the unmatched ids, and leaves the old file" with
   })
 }
 
+fn all_matched(count: Int) -> Text {
+  "Stations in both files: {count}\nOnly in the source file: 0\nOnly in the target file: 0\n"
+}
+
+test "a straight line that's given to the centimetre is refused" with scenarios {
+  source = """
+    id,x,y,z
+    A,3934391.93,-68675.07,5002842.75
+    B,3934250.09,-68424.55,5002957.74
+    C,3934099.09,-68157.88,5003080.15
+    D,3933934.37,-67866.96,5003213.68
+    """
+  target = """
+    id,x,y,z
+    A,3934491.94,-68725.07,5002867.75
+    B,3934350.09,-68474.56,5002982.74
+    C,3934199.09,-68207.88,5003105.15
+    D,3934034.37,-67916.96,5003238.69
+    """
+  with_tool(() => {
+    write_file("a", source)
+    write_file("b", target)
+    expect run_command("fit a b --convention position-vector --out new") == CommandResult {
+      ..refused(1, "the shared stations are all on one line in the source file"),
+      stdout: all_matched(4),
+    }
+
+    expect scenarios.read_file("new") is none
+  })
+}
+
+// Three stations along y. The middle one is `offset` metres off the line through the others.
+fn three_stations(start: [F64; 3], length: F64, offset: F64) -> Text {
+  [x, y, z] = start
+  "id,x,y,z\nA,{x},{y},{z}\nB,{x},{y + length / 2.0},{z + offset}\nC,{x},{y + length},{z}\n"
+}
+
+// Fits two such files, which differ by a plain shift.
+fn fit_three_stations(length: F64, source_offset: F64, target_offset: F64) -> CommandResult {
+  write_file("a", three_stations([3900000.0, -100000.0, 5000000.0], length, source_offset))
+  write_file("b", three_stations([3900100.0, -100050.0, 5000025.0], length, target_offset))
+  run_command("fit a b --convention position-vector --out new")
+}
+
+test "stations just within the limit of a line are refused, in either file" with scenarios {
+  (length, source_offset, target_offset, file) =
+    each((100.0, 0.021, 0.019, "target"), (10_000.0, 0.99, 0.99, "source"))
+  with_tool(() => {
+    expect fit_three_stations(length, source_offset, target_offset) == CommandResult {
+      ..refused(1, "the shared stations are all on one line in the {file} file"),
+      stdout: all_matched(3),
+    }
+  })
+}
+
+const plain_shift_report = """
+
+  Parameters, in the position-vector convention:
+  tx     100.000000  m
+  ty     -50.000000  m
+  tz      25.000000  m
+  rx       0.000000  arcsec
+  ry       0.000000  arcsec
+  rz       0.000000  arcsec
+  scale       0.000  ppm
+
+  Residuals in metres, as target minus transformed source:
+  id      dx      dy      dz  length
+  A   0.0000  0.0000  0.0000  0.0000
+  B   0.0000  0.0000  0.0000  0.0000
+  C   0.0000  0.0000  0.0000  0.0000
+
+  RMS residual: 0.0000 m
+  Outliers past 0.0500 m: 0
+
+  """
+
+test "stations just past the limit of a line are fitted" with scenarios {
+  (length, offset) = each((100.0, 0.021), (10_000.0, 1.01))
+  with_tool(() => {
+    expect fit_three_stations(length, offset, offset)
+      == CommandResult { stdout: all_matched(3) + plain_shift_report }
+  })
+}
+
 test "stations near a line get the same answer, in whatever order either file lists them"
     with scenarios {
   rows: List<Text> = ["A,0,0.001,0", "B,50,0.003,0", "C,100,0,0", "D,100,0.002,0"]
