@@ -23,6 +23,45 @@ test "points of any line are on it after rounding to the millimetre" (
   expect is_on_one_line(steps.map(n => (start + step * F64(n)).map(metres => metres.round_to(3))))
 }
 
+type LineMetres = Int where 1 <= it <= 1_000_000
+
+// Returns both ends of a straight line, and a station at each of these shares of the way along it.
+fn stations_along(start: [i32; 3], direction: [i8; 3], length: F64, shares: [u8]) -> List<Vector> {
+  origin = vec3(F64(start[0]), F64(start[1]), F64(start[2])) * 0.00297
+  heading = vec3(F64(direction[0]), F64(direction[1]), F64(direction[2])).normalize()
+    else vec3(1.0, 0.0, 0.0)
+  span = heading * length
+  shares.map(share => origin + span * F64(share) / 255.0) + [origin, origin + span]
+}
+
+test "a line of a metre or more is found after rounding to the centimetre" (
+  start: [i32; 3],
+  direction: [i8; 3],
+  drawn_length: LineMetres,
+  shares: List<u8>,
+) {
+  length = each(1.0, 30.0, 200.0, 1000.0, F64(drawn_length))
+  positions = stations_along(start, direction, length, shares)
+    .map(position => position.map(metres => metres.round_to(2)))
+  expect is_on_one_line(positions) and is_on_one_line(positions.reversed())
+}
+
+// Drawn coordinates seldom round this badly: by 5 mm on every axis, with the ends going one way and
+// the stations between them the other.
+test "a line is found after the worst that rounding to the centimetre can do" (
+  start: [i32; 3],
+  direction: [i8; 3],
+  shares: List<u8>,
+) {
+  error = vec3(0.005, each(0.005, -0.005), each(0.005, -0.005))
+  var positions = stations_along(start, direction, each(1.0, 200.0), shares)
+  for i, edit position in positions {
+    position += if i < shares.size { error } else { -error }
+  }
+
+  expect is_on_one_line(positions) and is_on_one_line(positions.reversed())
+}
+
 test "one station off the line is enough, wherever it's listed" {
   var positions = List.filled_by(100, i => vec3(F64(i), 0.0, 0.0))
   positions.insert(each(0, 50, 100), vec3(each(-5.0, 0.0, 40.0, 99.0), 0.0, 0.01))
