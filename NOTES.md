@@ -1,7 +1,6 @@
 # Notes
 
 ## Open questions
-- **How straight is "on one line"?** Coordinates are rounded, so an exact test would almost never refuse. Stations count as on one line if all are within 2 mm of the line through the two at the ends, or within a millionth of the distance between those two if that's more. The ends are found by going from the station that's farthest from the earth's centre to the one that's farthest from it, and on to the one that's farthest from that. A tie is settled by the coordinates. **This lets through a line whose coordinates are given to the centimetre, or are a few millimetres out.** The turn about that line is then fitted to the errors. Of 100 such lines of 1 km, given to the centimetre, 98 were fitted. One had an RMS of 4 mm and no outliers, yet misplaced a station 100 m away by 84 m, and the only sign was the warning of a large rotation. Should the tolerance be larger, be an option, or grow with the residuals? A larger one would also refuse some thin networks that were measured well.
 - **Which formula do the three rotations belong to?** The spec asks for a quaternion, and for an exact conversion between the conventions. So they're taken as the parts of one rotation vector (axis times angle), and applied in full. Published parameters mostly assume the small-angle matrix (EPSG methods 9606 and 9607). On the earth's surface the two differ by under 0.1 mm for a rotation of 1″, and by up to 8 mm for 10″. Should `apply` offer the small-angle formula too?
 - **Should outliers be left out of the fit?** The spec only says to flag them, so they stay in. A large blunder then spreads: with MILL another metre out, all seven stations in examples/ are flagged, though MILL's residual is by far the longest.
 - **Should a line break inside a cell be refused?** CSV allows one between quotes, and spreadsheets write them, so it's accepted in the columns that are ignored. But a `"` that's typed as a ditto mark on two rows makes one cell of all that's between them. The stations there are then missing without a word from `apply`, and `fit` lists them as only in the other file.
@@ -10,7 +9,7 @@
 1. Converting my parameters to the other convention and back gives exactly the record that I started with.
 2. Converting my parameters never changes where they move a station, and each convention turns the way that its published definition does.
 3. Only stations whose ids are in both files enter the fit, and every other id is listed.
-4. I never get parameters from fewer than three stations, or from stations that are all on one line. Stations that aren't on a line are never refused as being on one, and the order that they're listed in makes no difference to that.
+4. I never get parameters from fewer than three stations, or from stations that are all on one line, even a line of a metre or more whose coordinates are rounded to the centimetre. Stations that aren't on a line are never refused as being on one, and the order that they're listed in makes no difference to that.
 5. A parameter file that was written reads back as the identical record.
 6. The parameters are the least-squares fit, and the residuals are what I get by applying the written file. A station is flagged exactly when its residual is past the threshold.
 7. A run never overwrites one of its inputs, or leaves half a file.
@@ -26,6 +25,7 @@
 - The shifts are fitted after the rotations and the scale have been rounded, and make up for that rounding.
 - Residuals are rounded to 0.1 mm before they're compared with the threshold, which can have up to four decimals.
 - In the table of residuals, an id that's wider than 40 columns pushes its own numbers to the right, and doesn't widen the other rows.
+- The two stations at the ends of a line are found by going from the station that's farthest from the earth's centre to the one that's farthest from it, and on to the one that's farthest from that. A tie is settled by the coordinates. Distances are worked out in floating point, so a station that's exactly at the limit may count as on the line or off it.
 - Stations on one line in either file are refused. So is a fit whose scale or shift a record can't hold.
 - A refused fit still lists the unmatched ids.
 - If the report can't be printed in full, as when `| head` cuts off a long one, the parameter file isn't written. Any command whose printing is cut off says so, and exits with 3, even with `--help` or `--out /dev/stdout`.

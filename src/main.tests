@@ -242,7 +242,7 @@ test "stations just past the limit of a line are fitted" with scenarios {
 
 test "stations near a line get the same answer, in whatever order either file lists them"
     with scenarios {
-  rows: List<Text> = ["A,0,0.001,0", "B,50,0.003,0", "C,100,0,0", "D,100,0.002,0"]
+  rows: List<Text> = ["A,0,0.01,0", "B,50,0.03,0", "C,100,0,0", "D,100,0.02,0"]
   (source_order, target_order) =
     (each([0, 1, 3, 2], [3, 2, 1, 0]), each([0, 1, 2, 3], [1, 3, 0, 2]))
   with_tool(() => {

@@ -115,7 +115,7 @@ test "a residual that equals the threshold isn't flagged" {
 
 test "a network that's only just off a line is still fitted" {
   (start, span) = (network[0], vec3(60_000.0, 64_000.0, -48_000.0))
-  sources = [start, start + span, start + span * 0.3 + vec3(0.0, 0.09, 0.12)]
+  sources = [start, start + span, start + span * 0.3 + vec3(0.0, 9.0, 12.0)]
   pairs = paired(sources, source => vec3(source.y, source.z, source.x))
   expect fit(pairs, :position_vector, 0).rms == 0
 }
@@ -138,7 +138,7 @@ test "stations on one line are refused, in either file" {
 }
 
 test "a scale or a shift that a record can't hold is refused" {
-  (origin, source_size, target_size) = each((0.0, 0.01, 1e9), (0.0, 1e9, 0.01), (1e8, 1.0, 1e6))
+  (origin, source_size, target_size) = each((0.0, 0.1, 1e9), (0.0, 1e9, 0.1), (1e8, 1.0, 1e6))
   corners = [vec3(1.0, 0.0, 0.0), vec3(0.0, 1.0, 0.0), vec3(0.0, 0.0, 1.0)]
   pairs = corners.map(corner => Pair {
     id: "",
@@ -151,8 +151,8 @@ test "a scale or a shift that a record can't hold is refused" {
 
 // From a huddle to the largest coordinates that a file may have.
 table Extent | origin: F64 | step: F64 {
-  huddle     | 0.0         | 1e-4
-  far_huddle | 9.9e8       | 1e-4
+  huddle     | 0.0         | 1e-3
+  far_huddle | 9.9e8       | 1e-3
   site       | 4e6         | 1.0
   space      | 0.0         | 7.8e6
 }

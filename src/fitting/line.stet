@@ -1,11 +1,11 @@
 // Tells whether stations are all on one line, in which case any rotation about it fits them.
 import ../datum/stations { Vector }
 
-// Rounding to the millimetre can leave a point of a line 1.8 mm from the line through two others.
-const tolerance_metres = 0.002
+// Rounding to the centimetre can leave a point of a line 1.8 cm from the line through two others.
+const tolerance_metres = 0.02
 
-// The fit works with squares of distances, so it would lose a width below this share of the length.
-const tolerance_per_metre = 1e-6
+// A long network that's narrower than this share of its length counts as a line too.
+const tolerance_per_metre = 1e-4
 
 internal fn is_on_one_line(positions: [Vector]) -> Bool {
   // Either verdict is about the line through two stations at the ends.
@@ -55,7 +55,7 @@ spec fn is_farthest(positions: [Vector], start: Vector, end: Vector) -> Bool {
 // The limits are written out again, so that a change to the constants above breaks the claim.
 spec fn is_near_line(position: Vector, start: Vector, end: Vector) -> Bool {
   direction = (end - start).normalize() else return true
-  (position - start).cross(direction).length() <= max(0.002, (end - start).length() * 1e-6)
+  (position - start).cross(direction).length() <= max(0.02, (end - start).length() * 1e-4)
 }
 
 pub proof fn order_does_not_matter(listed: [Vector], reordered: [Vector]) {

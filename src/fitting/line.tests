@@ -6,12 +6,12 @@ fn is_straight(length: F64, offset: F64) -> Bool {
 }
 
 test is_straight {
-  0.0, 0.0         => true
-  0.0, 50.0        => true
-  1.0, 0.0019      => true
-  1.0, 0.0021      => false
-  100_000.0, 0.099 => true
-  100_000.0, 0.101 => false
+  0.0, 0.0        => true
+  0.0, 50.0       => true
+  1.0, 0.019      => true
+  1.0, 0.021      => false
+  100_000.0, 9.9  => true
+  100_000.0, 10.1 => false
 }
 
 test "points of any line are on it after rounding to the millimetre" (
@@ -64,7 +64,7 @@ test "a line is found after the worst that rounding to the centimetre can do" (
 
 test "one station off the line is enough, wherever it's listed" {
   var positions = List.filled_by(100, i => vec3(F64(i), 0.0, 0.0))
-  positions.insert(each(0, 50, 100), vec3(each(-5.0, 0.0, 40.0, 99.0), 0.0, 0.01))
+  positions.insert(each(0, 50, 100), vec3(each(-5.0, 0.0, 40.0, 99.0), 0.0, 0.1))
   expect not is_on_one_line(positions)
 }
 
@@ -86,20 +86,20 @@ fn has_one_verdict_in_every_order(positions: [Vector]) -> Bool {
 test "the order doesn't decide which of two stations is at the end" {
   // The last two are equally far from the first, and only one makes a line that's near the second.
   expect has_one_verdict_in_every_order([
-    vec3(0.0, 0.001, 0.0),
-    vec3(50.0, 0.003, 0.0),
+    vec3(0.0, 0.01, 0.0),
+    vec3(50.0, 0.03, 0.0),
     vec3(100.0, 0.0, 0.0),
-    vec3(100.0, 0.002, 0.0),
+    vec3(100.0, 0.02, 0.0),
   ])
 }
 
 test "the order doesn't decide which station the search for the ends starts from" {
   // Of the last two, one is farther from the first station, and the other from the second.
   expect has_one_verdict_in_every_order([
-    vec3(0.0, 0.0029, 0.0),
-    vec3(40.0, 0.0001, 0.0),
-    vec3(100.0, 0.0009, 0.0),
-    vec3(100.0, 0.0021, 0.0),
+    vec3(0.0, 0.029, 0.0),
+    vec3(40.0, 0.001, 0.0),
+    vec3(100.0, 0.009, 0.0),
+    vec3(100.0, 0.021, 0.0),
   ])
 }
 
@@ -107,7 +107,7 @@ type Along = Int where 0 <= it <= 2
 type Across = Int where 0 <= it <= 4
 
 test "stations near the tolerance get one verdict in every order" (places: [(Along, Across); 4]) {
-  positions = places.map(((along, across)) => vec3(F64(along) * 50.0, F64(across) / 1000.0, 0.0))
+  positions = places.map(((along, across)) => vec3(F64(along) * 50.0, F64(across) / 100.0, 0.0))
   expect has_one_verdict_in_every_order(positions)
 }
 
@@ -130,16 +130,16 @@ fn height(a: Point, b: Point, c: Point) -> F64 {
   if twice_area == 0.0 { 0.0 } else { twice_area / longest_side(a, b, c) }
 }
 
-fn tolerance_for(length: F64) -> F64 { max(20.0, length / 1e6) }
+fn tolerance_for(length: F64) -> F64 { max(200.0, length / 1e4) }
 
-// A station is some steps along a line, and then off it by up to 13 mm on each axis.
+// A station is some steps along a line, and then a little off it on each axis.
 data Place { steps: i8, offset: [i8; 3] }
 
-// The networks run from a few millimetres across to about 50 km.
+// The networks run from a few centimetres across to about 50 km.
 table Spacing | step: Int | offset: Int {
-  huddled     | 1         | 1
-  short       | 100       | 1
-  long        | 10_000    | 8
+  huddled     | 10        | 10
+  short       | 100       | 10
+  long        | 10_000    | 800
 }
 
 fn points_near_line(direction: [i8; 3], spacing: Spacing, places: [Place]) -> List<Point> {
