@@ -101,3 +101,55 @@ test refusal {
   "id,x,y,z\nA,1,2,1e999\n"         => "line 2: z isn't a number"
   [0xff]                            => "it isn't UTF-8 text"
 }
+
+// What may be typed in a column that's ignored. `is_open` means that a line ends inside its quotes.
+table Note       | text: Str            | is_open: Bool {
+  empty          | ""                   | false
+  plain          | "pillar"             | false
+  quoted         | `"pillar, 6"" bolt"` | false
+  quoted_ditto   | `""""`               | false
+  ditto          | `"`                  | true
+  half_quoted    | `"6"" bolt`          | true
+  broken_by_lf   | "\"by the\ngate\""   | true
+  broken_by_crlf | "\"by the\r\ngate\"" | true
+  broken_by_cr   | "\"by the\rgate\""   | true
+}
+
+type Row = blank | station(Note)
+
+test "every station is read, or else the first line that ends inside quotes is named" (
+  heading: Note,
+  rows: List<Row>,
+  is_note_first: Bool,
+) {
+  var lines = List<Text>(), ids = List<Text>(), first_open: Int? = none
+  for i, row in [Row.station(heading)] + rows {
+    :station(note) = row else {
+      lines.push("")
+      continue
+    }
+
+    cells = if i == 0 { "id,x,y,z" } else { "S{i},1,2,3" }
+    lines.push(if is_note_first { "{note.text},{cells}" } else { "{cells},{note.text}" })
+    if i > 0 { ids.push("S{i}") }
+    if note.is_open and first_open is none { first_open = i + 1 }
+  }
+
+  ending = each("\n", "\r\n")
+  text = lines.join(ending) + each("", ending)
+  if first_open is some(line) {
+    expect refusal(text) == "line {line}: a quote isn't closed on this line"
+  } else {
+    expect decode(text).keys() == ids
+  }
+}
+
+test "no station is lost without a word, whatever the notes and the line endings" (
+  rows: List<(Note, Note)>,
+) {
+  ending = each("\n", "\r\n", "\r")
+  var text = "note,id,x,y,z,note\n"
+  for i, (first, last) in rows { text.add("{first.text},S{i},1,2,3,{last.text}{ending}") }
+  found = decode(text + "\n") catch _ { return }
+  expect found.keys() == List.filled_by(rows.size, i => "S{i}")
+}
