@@ -3,7 +3,6 @@
 ## Open questions
 - **Which formula do the three rotations belong to?** The spec asks for a quaternion, and for an exact conversion between the conventions. So they're taken as the parts of one rotation vector (axis times angle), and applied in full. Published parameters mostly assume the small-angle matrix (EPSG methods 9606 and 9607). On the earth's surface the two differ by under 0.1 mm for a rotation of 1″, and by up to 8 mm for 10″. Should `apply` offer the small-angle formula too?
 - **Should outliers be left out of the fit?** The spec only says to flag them, so they stay in. A large blunder then spreads: with MILL another metre out, all seven stations in examples/ are flagged, though MILL's residual is by far the longest.
-- **Should a line break inside a cell be refused?** CSV allows one between quotes, and spreadsheets write them, so it's accepted in the columns that are ignored. But a `"` that's typed as a ditto mark on two rows makes one cell of all that's between them. The stations there are then missing without a word from `apply`, and `fit` lists them as only in the other file.
 
 ## Rules that must always hold
 1. Converting my parameters to the other convention and back gives exactly the record that I started with.
@@ -13,10 +12,12 @@
 5. A parameter file that was written reads back as the identical record.
 6. The parameters are the least-squares fit, and the residuals are what I get by applying the written file. A station is flagged exactly when its residual is past the threshold.
 7. A run never overwrites one of its inputs, or leaves half a file.
+8. Every line below the header of a coordinate file is a station that gets read, or is a blank row, or the whole file is refused.
 
 ## Other rules
 - Ids are compared exactly, apart from the spaces around them, so `a` isn't `A` and `01` isn't `1`.
 - A coordinate file is refused whole if an id is empty, is repeated or has a control character, or if a coordinate is beyond ±10⁹ m, where a float would lose its micrometres. `apply` refuses to move a station beyond that.
+- Lines end in LF or CR LF. A lone CR refuses the file, and inside quotes it counts as a line break.
 - Column names may be in any case. A row with nothing but spaces and commas is skipped, even above the header. Any other row needs as many cells as the header. Other columns are ignored, even if they share a name, and `apply` doesn't copy them.
 - `apply` keeps the stations' order, and rounds to the micrometre.
 - A parameter file is refused, and never rounded, if it has an unknown field, a shift with more than six decimals, a fractional rotation or scale, a rotation beyond ±180° about any one axis, or a scale factor of 0 or less.

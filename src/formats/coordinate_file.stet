@@ -16,45 +16,66 @@ data Header { id: Size, x: Size, y: Size, z: Size, cell_count: Size }
 
 pub fn decode(contents: [u8]) -> Stations {
   text = contents.utf8() else fail Invalid { message: "it isn't UTF-8 text" }
-  read_rows(text) catch csv.ParseError(e) { fail invalid_line(e.line, "{e.kind.message()}") }
-}
 
-// `csv.named_reader` would refuse a blank row of another width, and a name that two of the ignored
-// columns share. So the header is read here, as a plain row.
-fn read_rows(text: Str) -> Stations {
-  var rows = csv.reader(text, ',')
-  if not next_filled_row(edit rows) { fail Invalid { message: bad_header } }
-  header = read_header(rows.row) else fail Invalid { message: bad_header }
-
-  var found = Stations()
-  while next_filled_row(edit rows) {
-    // A decimal comma adds a cell, and would put the wrong numbers in the columns after it.
-    if rows.row.size != header.cell_count {
-      fail invalid_line(rows.line, "a row has a different number of cells than the header")
+  // `csv.named_line_reader` would refuse a blank row of another width, and a name that two of the
+  // ignored columns share. So the header is read here, as a plain row.
+  var rows = csv.line_reader(','), header: Header? = none, found = Stations()
+  rows.max_row_bytes = Size.largest()  // The default would refuse a line of over 1 MiB.
+  for line in text.lines() {
+    if not read_filled_row(edit rows, line) { continue }
+    if header is some(columns) {
+      add_station(edit found, rows, columns)
+    } else {
+      header = read_header(rows.row) else fail Invalid { message: bad_header }
     }
-
-    id = read_id(rows, header.id)
-    if found.has(id) {
-      fail invalid_line(rows.line, "the id {id} is on an earlier line too")
-    }
-
-    found[id] = vec3(
-      read_metres(rows, header.x, "x"),
-      read_metres(rows, header.y, "y"),
-      read_metres(rows, header.z, "z"),
-    )
   }
 
+  if header is none { fail Invalid { message: bad_header } }
   found
 }
 
-// Moves to the next row that isn't blank. Returns false if there's none.
-fn next_filled_row(edit rows: csv.Reader) -> Bool {
-  while rows.next() {
-    if not rows.row.all(cell => cell.is_blank()) { return true }
+// Reads a line into `rows.row`. Returns false if it's blank.
+fn read_filled_row(edit rows: csv.LineReader, line: Str) -> Bool {
+  // A lone CR is always refused. But it breaks a line too, so an open quote gets the blame first.
+  if line.has('\r') {
+    number = rows.line + 1
+    for part in line.split('\r') { _ = add_whole_row(edit rows, part) }
+    fail invalid_line(number, "{csv.ErrorKind.bare_cr.message()}")
   }
 
-  false
+  match add_whole_row(edit rows, line) {
+    :row => not rows.row.all(cell => cell.is_blank())
+    :need_input => false  // The line is empty.
+    :invalid(kind) => fail invalid_line(rows.line, "{kind.message()}")
+  }
+}
+
+// A row has to end with its line, or a stray quote could swallow the stations below it.
+fn add_whole_row(edit rows: csv.LineReader, line: Str) -> csv.LineResult {
+  outcome = rows.add_line(line)
+  if rows.is_mid_row() {
+    fail invalid_line(rows.line, "a quote isn't closed on this line")
+  }
+
+  outcome
+}
+
+fn add_station(edit found: Stations, rows: csv.LineReader, header: Header) {
+  // A decimal comma adds a cell, and would put the wrong numbers in the columns after it.
+  if rows.row.size != header.cell_count {
+    fail invalid_line(rows.line, "a row has a different number of cells than the header")
+  }
+
+  id = read_id(rows, header.id)
+  if found.has(id) {
+    fail invalid_line(rows.line, "the id {id} is on an earlier line too")
+  }
+
+  found[id] = vec3(
+    read_metres(rows, header.x, "x"),
+    read_metres(rows, header.y, "y"),
+    read_metres(rows, header.z, "z"),
+  )
 }
 
 // Returns none unless id, x, y and z are each named once.
@@ -74,7 +95,7 @@ fn find_only(names: [Text], column: Str) -> Size? {
   names.find_where(name => name == column)
 }
 
-fn read_id(rows: csv.Reader, at: Size) -> Text {
+fn read_id(rows: csv.LineReader, at: Size) -> Text {
   id = unicode.trim(rows.row[at])
   if id.is_empty() { fail invalid_line(rows.line, "the id is empty") }
 
@@ -86,7 +107,7 @@ fn read_id(rows: csv.Reader, at: Size) -> Text {
   id
 }
 
-fn read_metres(rows: csv.Reader, at: Size, column: Str) -> F64 {
+fn read_metres(rows: csv.LineReader, at: Size, column: Str) -> F64 {
   cell = unicode.trim(rows.row[at])
   metres = cell.to_float() else fail invalid_line(rows.line, "{column} isn't a number")
   if not is_coordinate(metres) {

@@ -54,6 +54,11 @@ test "a file is read exactly if it has each column once, in any order" (
 
 test "a file may have no stations" { expect encode(decode("id,x,y,z")) == "id,x,y,z\n" }
 
+test "a line may be of any length" {
+  note = "n".repeat(1_100_000)
+  expect encode(decode("id,x,y,z,note\nA,1,2,3,{note}\nB,4,5,6,\n")) == two_stations
+}
+
 test "coordinates are written to the micrometre, with no minus zero" {
   expect encode(decode("id,x,y,z\nA,-0.0000001,6378137.1234567,-1e9"))
     == "id,x,y,z\nA,0.000000,6378137.123457,-1000000000.000000\n"
@@ -80,26 +85,32 @@ fn refusal(contents: [u8]) -> Text {
 }
 
 test refusal {
-  ""                                => "the first line has to name each column once, as in id,x,y,z"
-  " \n,,\n"                         => "the first line has to name each column once, as in id,x,y,z"
-  "A,1,2,3\n"                       => "the first line has to name each column once, as in id,x,y,z"
-  "A,0,0,0\n"                       => "the first line has to name each column once, as in id,x,y,z"
-  "id,x,y\n"                        => "the first line has to name each column once, as in id,x,y,z"
-  "id,x,y,z,X\n"                    => "the first line has to name each column once, as in id,x,y,z"
-  "id,x,y,z\nA,1,2\n"               => "line 2: a row has a different number of cells than the header"
-  "id,x,y,z\nA,1,5,2,5,3,5\n"       => "line 2: a row has a different number of cells than the header"
-  "id,x,y,z,note\nA,1,2,3\n"        => "line 2: a row has a different number of cells than the header"
-  "id,x,y,z\n,,\n \n,,7\n"          => "line 4: a row has a different number of cells than the header"
-  "id,x,y,z,note\n,,,,lost\n"       => "line 2: the id is empty"
-  "id,x,y,z\n\"A,1,2,3\n"           => "line 2: a quote isn't closed"
-  "id,x,y,z\n ,1,2,3\n"             => "line 2: the id is empty"
-  "id,x,y,z\n\"A\nB\",1,2,3\n"      => "line 2: the id has a control character"
-  "id,x,y,z\nA,1,2,3\n\nA ,1,2,3\n" => "line 4: the id A is on an earlier line too"
-  "id,x,y,z\nA,,2,3\n"              => "line 2: x isn't a number"
-  "id,x,y,z\nA,1,NaN,3\n"           => "line 2: y isn't a number"
-  "id,x,y,z\nA,1,2,-1000000000.1\n" => "line 2: z has to be within 1000000000 m of 0"
-  "id,x,y,z\nA,1,2,1e999\n"         => "line 2: z isn't a number"
-  [0xff]                            => "it isn't UTF-8 text"
+  ""                                 => "the first line has to name each column once, as in id,x,y,z"
+  " \n,,\n"                          => "the first line has to name each column once, as in id,x,y,z"
+  "A,1,2,3\n"                        => "the first line has to name each column once, as in id,x,y,z"
+  "A,0,0,0\n"                        => "the first line has to name each column once, as in id,x,y,z"
+  "id,x,y\n"                         => "the first line has to name each column once, as in id,x,y,z"
+  "id,x,y,z,X\n"                     => "the first line has to name each column once, as in id,x,y,z"
+  "id,x,y,z\nA,1,2\n"                => "line 2: a row has a different number of cells than the header"
+  "id,x,y,z\nA,1,5,2,5,3,5\n"        => "line 2: a row has a different number of cells than the header"
+  "id,x,y,z,note\nA,1,2,3\n"         => "line 2: a row has a different number of cells than the header"
+  "id,x,y,z\n,,\n \n,,7\n"           => "line 4: a row has a different number of cells than the header"
+  "id,x,y,z,note\n,,,,lost\n"        => "line 2: the id is empty"
+  "id,x,y,z\n\"A,1,2,3\n"            => "line 2: a quote isn't closed on this line"
+  "id,x,y,z\n ,1,2,3\n"              => "line 2: the id is empty"
+  "id,x,y,z\n\"A\nB\",1,2,3\n"       => "line 2: a quote isn't closed on this line"
+  "id,x,y,z\r\rA,1,2,\"\rB,1,2,\"\r" => "line 3: a quote isn't closed on this line"
+  "id,x,y,z\rA,1,2,3\r"              => "line 1: a CR isn't followed by an LF"
+  "id,x,y,z\nA,1,2,3\r"              => "line 2: a CR isn't followed by an LF"
+  "id,x,y,z\nA\",1,2,3\n"            => "line 2: an unquoted cell contains a quote"
+  "id,x,y,z\n\"A\"B,1,2,3\n"         => "line 2: there's text after a cell's closing quote"
+  "id,x,y,z\n\"A\tB\",1,2,3\n"       => "line 2: the id has a control character"
+  "id,x,y,z\nA,1,2,3\n\nA ,1,2,3\n"  => "line 4: the id A is on an earlier line too"
+  "id,x,y,z\nA,,2,3\n"               => "line 2: x isn't a number"
+  "id,x,y,z\nA,1,NaN,3\n"            => "line 2: y isn't a number"
+  "id,x,y,z\nA,1,2,-1000000000.1\n"  => "line 2: z has to be within 1000000000 m of 0"
+  "id,x,y,z\nA,1,2,1e999\n"          => "line 2: z isn't a number"
+  [0xff]                             => "it isn't UTF-8 text"
 }
 
 // What may be typed in a column that's ignored. `is_open` means that a line ends inside its quotes.
@@ -115,15 +126,15 @@ table Note       | text: Str            | is_open: Bool {
   broken_by_cr   | "\"by the\rgate\""   | true
 }
 
-type Row = blank | station(Note)
+type Line = blank | station(Note)
 
 test "every station is read, or else the first line that ends inside quotes is named" (
   heading: Note,
-  rows: List<Row>,
+  rows: List<Line>,
   is_note_first: Bool,
 ) {
   var lines = List<Text>(), ids = List<Text>(), first_open: Int? = none
-  for i, row in [Row.station(heading)] + rows {
+  for i, row in [Line.station(heading)] + rows {
     :station(note) = row else {
       lines.push("")
       continue
