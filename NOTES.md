@@ -1,8 +1,7 @@
 # Notes
 
 ## Open questions
-- **Which formula do the three rotations belong to?** The spec asks for a quaternion, and for an exact conversion between the conventions. So they're taken as the parts of one rotation vector (axis times angle), and applied in full. Published parameters mostly assume the small-angle matrix (EPSG methods 9606 and 9607). On the earth's surface the two differ by under 0.1 mm for a rotation of 1″, and by up to 8 mm for 10″. Should `apply` offer the small-angle formula too?
-- **Should outliers be left out of the fit?** The spec only says to flag them, so they stay in. A large blunder then spreads: with MILL another metre out, all seven stations in examples/ are flagged, though MILL's residual is by far the longest.
+None.
 
 ## Rules that must always hold
 1. Converting my parameters to the other convention and back gives exactly the record that I started with.
@@ -21,8 +20,10 @@
 - Column names may be in any case. A row with nothing but spaces and commas is skipped, even above the header. Any other row needs as many cells as the header. Other columns are ignored, even if they share a name, and `apply` doesn't copy them.
 - `apply` keeps the stations' order, and rounds to the micrometre.
 - A parameter file is refused, and never rounded, if it has an unknown field, a shift with more than six decimals, a fractional rotation or scale, a rotation beyond ±180° about any one axis, or a scale factor of 0 or less.
+- The three rotations are one rotation vector, applied in full. The small-angle formula isn't offered.
 - Converting to the convention that a record already has gives the same record.
 - All stations have the same weight, and the errors are taken to be in the target. So swapping the files gives nearly the inverse transformation, but not exactly.
+- The program never drops a flagged station, so a large blunder spreads. With MILL another metre out, all seven stations in examples/ are flagged, though MILL's residual is by far the longest.
 - The shifts are fitted after the rotations and the scale have been rounded, and make up for that rounding.
 - Residuals are rounded to 0.1 mm before they're compared with the threshold, which can have up to four decimals.
 - In the table of residuals, an id that's wider than 40 columns pushes its own numbers to the right, and doesn't widen the other rows.
