@@ -1,17 +1,20 @@
 # Notes
 
 ## Open questions
-None.
+- Should a check or rejected station be reported however far off it is? The report's numbers stop at about 9 × 10¹⁴ m, which only a scale factor above 250,000 can reach. `apply` wouldn't move such a station, so rule 6 gives it no residual. For now that run is refused with exit code 1, although a flagged check station otherwise never fails a run.
 
 ## Rules that must always hold
 1. Converting my parameters to the other convention and back gives exactly the record that I started with.
 2. Converting my parameters never changes where they move a station, and each convention turns the way that its published definition does.
 3. Only stations whose ids are in both files enter the fit, and every other id is listed.
-4. I never get parameters from fewer than three stations, or from stations that are all on one line, even a line of a metre or more whose coordinates are rounded to the centimetre. Stations that aren't on a line are never refused as being on one, and the order that they're listed in makes no difference to that.
+4. I never get parameters from fewer than three stations, or from stations that are all on one line, even a line of a metre or more whose coordinates are rounded to the centimetre. Only the stations that stay in the fit count. Stations that aren't on a line are never refused as being on one, and the order that they're listed in makes no difference to that.
 5. A parameter file that was written reads back as the identical record.
 6. The parameters are the least-squares fit, and the residuals are what I get by applying the written file. A station is flagged exactly when its residual is past the threshold.
 7. A run never overwrites one of its inputs, or leaves half a file.
 8. Every line below the header of a coordinate file is a station that gets read, or is a blank row, or the whole file is refused.
+9. A station that's left out has no pull on the result. The parameter file is, byte for byte, what I'd get by deleting the check and rejected stations from both files, and fitting without `--check` and `--reject`.
+10. With `--reject`, I never get parameters from a fit that has a flagged station in it.
+11. In a successful fit's report, every id that's in both files is in exactly one table.
 
 ## Other rules
 - Ids are compared exactly, apart from the spaces around them, so `a` isn't `A` and `01` isn't `1`.
@@ -23,12 +26,16 @@ None.
 - The three rotations are one rotation vector, applied in full. The small-angle formula isn't offered.
 - Converting to the convention that a record already has gives the same record.
 - All stations have the same weight, and the errors are taken to be in the target. So swapping the files gives nearly the inverse transformation, but not exactly.
-- The program never drops a flagged station, so a large blunder spreads. With MILL another metre out, all seven stations in examples/ are flagged, though MILL's residual is by far the longest.
+- Without `--reject`, a flagged station stays in the fit, so a large blunder spreads. With MILL another metre out, all seven stations in examples/ are flagged, though MILL's residual is by far the longest.
 - The shifts are fitted after the rotations and the scale have been rounded, and make up for that rounding.
 - Residuals are rounded to 0.1 mm before they're compared with the threshold, which can have up to four decimals.
-- In the table of residuals, an id that's wider than 40 columns pushes its own numbers to the right, and doesn't widen the other rows.
+- The id after `--check` is the next argument, even if it starts with a dash. The spaces around it are ignored, as they are in a file. Of several bad ids, the first is named.
+- A refusal for too few stations or for one line says that check stations weren't counted, if there are any.
+- A trial of `--reject` doesn't count if it would be refused for any reason, including a scale or shift that a record can't hold.
+- A rejected station is marked `OUTLIER` by its residual from the final fit, so it may have no mark. It still doesn't come back.
+- In each table of residuals, an id that's wider than 40 columns pushes its own numbers to the right, and doesn't widen the other rows.
 - The two stations at the ends of a line are found by going from the station that's farthest from the earth's centre to the one that's farthest from it, and on to the one that's farthest from that. A tie is settled by the coordinates. Distances are worked out in floating point, so a station that's exactly at the limit may count as on the line or off it.
 - Stations on one line in either file are refused. So is a fit whose scale or shift a record can't hold.
 - A refused fit still lists the unmatched ids.
 - If the report can't be printed in full, as when `| head` cuts off a long one, the parameter file isn't written. Any command whose printing is cut off says so, and exits with 3, even with `--help` or `--out /dev/stdout`.
-- `--out` replaces an existing file. An option that's given twice is refused.
+- `--out` replaces an existing file. An option that's given twice is refused, apart from `--check` with different ids.
