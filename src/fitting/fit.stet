@@ -12,6 +12,7 @@ pub table Refusal    | message: Str {
   source_on_one_line | "the shared stations are all on one line in the source file"
   target_on_one_line | "the shared stations are all on one line in the target file"
   out_of_range       | "the two files are so unlike that a parameter file can't hold their scale or shift"
+  residual_too_long  | "a station that was left out has a residual that's too long to report"
 }
 
 // Metres, rounded as they're reported, so that a flag always agrees with the number beside it.
@@ -74,20 +75,36 @@ pub fn fit(pairs: [Pair], convention: Convention, threshold: Distance) -> Fit {
     }
   }
 
+  record = solve(pairs).in_convention(convention)
+  measure(record, pairs, threshold) catch _ {
+    panic("a fit's residuals are as small as its targets")
+  }
+}
+
+// The record is in the position-vector convention.
+fn solve(pairs: [Pair]) -> Parameters {
   if pairs.size < 3 { fail Refusal.too_few_stations }
   if is_on_one_line(pairs.map(pair => pair.source)) { fail Refusal.source_on_one_line }
   if is_on_one_line(pairs.map(pair => pair.target)) { fail Refusal.target_on_one_line }
-  rounded = nearest_record(horn.solve(pairs)) else fail Refusal.out_of_range
-  record = rounded.in_convention(convention)
+  nearest_record(horn.solve(pairs)) else fail Refusal.out_of_range
+}
 
-  // The residuals come from the rounded record, since that's what the user will apply.
+// Says how well a record fits some stations, which needn't be those that it was fitted to. The
+// residuals come from the rounded record, since that's what the user will apply.
+internal fn measure(record: Parameters, pairs: [Pair], threshold: Distance) -> Fit {
+  require not pairs.is_empty()
+
   applied = Transform.of(record)
-  squares = pairs.sum(pair => (pair.target - applied.apply(pair.source)).length_squared())
   Fit {
     record,
     residuals: pairs.map(pair => residual_of(pair, applied, threshold)),
-    rms: distance((squares / F64(pairs.size)).sqrt()),
+    rms: rms_of(pairs, applied),
   }
+}
+
+fn rms_of(pairs: [Pair], applied: Transform) -> Distance {
+  squares = pairs.sum(pair => (pair.target - applied.apply(pair.source)).length_squared())
+  distance((squares / F64(pairs.size)).sqrt())
 }
 
 spec fn is_rounded(reported: Distance, metres: F64) -> Bool {
@@ -122,6 +139,5 @@ fn residual_of(pair: Pair, applied: Transform, threshold: Distance) -> Residual 
 }
 
 fn distance(metres: F64) -> Distance {
-  Distance.from_float(metres, :half_even)
-    else panic("a fit's residuals are as small as its targets")
+  Distance.from_float(metres, :half_even) else fail Refusal.residual_too_long
 }
