@@ -29,7 +29,7 @@
 - Without `--reject`, a flagged station stays in the fit, so a large blunder spreads. With MILL another metre out, all seven stations in examples/ are flagged, though MILL's residual is by far the longest.
 - The shifts are fitted after the rotations and the scale have been rounded, and make up for that rounding.
 - Residuals are rounded to 0.1 mm before they're compared with the threshold, which can have up to four decimals.
-- The id after `--check` is the next argument, even if it starts with a dash. The spaces around it are ignored, as they are in a file. Of several bad ids, the first is named.
+- The id after `--check` is the next argument, even if it starts with a dash. The spaces around it are ignored, as they are in a file. Of several bad ids, only one is named.
 - A refusal for too few stations or for one line says that check stations weren't counted, if there are any.
 - A trial of `--reject` doesn't count if it would be refused for any reason, including a scale or shift that a record can't hold.
 - A rejected station is marked `OUTLIER` by its residual from the final fit, so it may have no mark. It still doesn't come back.

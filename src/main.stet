@@ -5,8 +5,9 @@ import system
 import ./datum/parameters { Convention, Parameters }
 import ./datum/stations { Stations }
 import ./datum/transform { Transform }
-import ./fitting/fit as fitting { Distance }
-import ./fitting/matching { match_by_id }
+import ./fitting/fit { Distance }
+import ./fitting/leave_out
+import ./fitting/matching { Pair, match_by_id }
 import ./formats/coordinate_file
 import ./formats/parameter_file
 import ./formats/report
@@ -26,6 +27,7 @@ data FitOptions {
   convention: Convention,       // the convention of the rotations
   out: cli.File,                // the parameter file to write
   threshold: Threshold = 0.05,  // flag the residuals that are longer than this
+  check: List<cli.AnyText>,     // keep this station out of the fit, and report its residual
 }
 
 data ApplyOptions {
@@ -40,7 +42,10 @@ data ConvertOptions {
 Command is cli.Cli
 
 FitOptions is cli.Cli {
-  convention as "--convention", out as "-o --out FILE", threshold as "--threshold METRES"
+  convention as "--convention"
+  out as "-o --out FILE"
+  threshold as "--threshold METRES"
+  check as "--check ID"
 }
 
 ApplyOptions is cli.Cli { out as "-o --out FILE" }
@@ -91,6 +96,15 @@ fn read_stations(file: cli.File) -> Stations {
 
   contents = read_file(file)
   coordinate_file.decode(contents) catch e { fail Failure.bad_input("{file.text()}: {e.message}") }
+}
+
+fn read_checks(options: FitOptions, pairs: [Pair]) -> Set<Text> {
+  leave_out.check_ids(options.check.map(id => id.text()), pairs) catch e {
+    match e {
+      :unmatched(id) => fail Failure.bad_input("--check {id}: that id isn't in both files")
+      :repeated(id) => fail Failure.bad_input("--check {id} was given twice")
+    }
+  }
 }
 
 fn write_failure(cause: io.Error) -> Failure {
@@ -150,43 +164,46 @@ fn run_fit(source_file: cli.File, target_file: cli.File, options: FitOptions) {
     was_read(source_file, source) and was_read(target_file, target)
   }
 
-  // The fit gets just the matched stations, and the user's convention and threshold. By then the
-  // unmatched ids have been listed, so they are even if it's refused.
-  claim before fitting.fit(pairs, convention, threshold) {
+  // The fit gets just the matched stations, and the user's options. By then the unmatched ids have
+  // been listed, so they are even if it's refused.
+  claim before leave_out.fit_the_rest(pairs, checked, convention, threshold) {
     convention == options.convention
       and threshold == options.threshold
+      and any read_checks(given, _) returned ids { given == options and identical(ids, checked) }
       and any match_by_id(_, _) returned matching {
-        identical(pairs, matching.pairs[..])
-          and write(report.of_matching(matching), none) returned _
+        identical(pairs, matching.pairs) and write(report.of_matching(matching), none) returned _
       }
   }
 
   // No file is written but --out, which gets that fit's record once its report has been printed.
   claim before write(text, out) {
     out is none
-      or (out == options.out and any fitting.fit(_, _, _) returned found {
-        text == parameter_file.encode(found.record)
-          and write(report.of_fit(found, options.threshold), none) returned _
+      or (out == options.out and any leave_out.fit_the_rest returned found {
+        text == parameter_file.encode(found.fitted.record)
+          and write(report.of_outcome(found, options.threshold), none) returned _
       })
   }
 
   claim if succeeds { write(out: some(options.out)) returned _ }
-  claim fitting.fit.calls.size <= 1
+  claim leave_out.fit_the_rest.calls.size <= 1
   claim never uses files except [files.read, write]
 
   matched = match_by_id(read_stations(source_file), read_stations(target_file))
+  checked = read_checks(options, matched.pairs)
   refuse_to_overwrite(source_file, options.out)
   refuse_to_overwrite(target_file, options.out)
 
   // This comes before the fit, since mistyped ids are the likeliest reason for too few stations.
   write(report.of_matching(matched), none)
-  fitted = fitting.fit(matched.pairs, options.convention, options.threshold) catch refusal {
-    fail Failure.refused(refusal.message)
+  outcome = leave_out.fit_the_rest(
+    matched.pairs, checked, options.convention, options.threshold,
+  ) catch refusal {
+    fail Failure.refused(report.of_refusal(refusal, has_checks: not checked.is_empty()))
   }
 
-  write(report.of_fit(fitted, options.threshold), none)
-  warn_of_large_rotation(fitted.record)
-  write(parameter_file.encode(fitted.record), options.out)
+  write(report.of_outcome(outcome, options.threshold), none)
+  warn_of_large_rotation(outcome.fitted.record)
+  write(parameter_file.encode(outcome.fitted.record), options.out)
 }
 
 fn run_apply(parameters_file: cli.File, stations_file: cli.File, options: ApplyOptions) {
@@ -238,9 +255,13 @@ fn run(command: Command) {
     run_fit returned _ or run_apply returned _ or run_convert returned _
   }
 
-  // The inputs get the blame exactly if one couldn't be read, or would have been overwritten.
+  // The inputs get the blame exactly if one couldn't be read, would have been overwritten, or
+  // doesn't agree with --check.
   claim (fails Failure.bad_input(_))
-    == (read_stations failed _ or read_parameters failed _ or io.is_same_file returned true)
+    == (read_stations failed _
+      or read_parameters failed _
+      or read_checks failed _
+      or io.is_same_file returned true)
 
   claim never uses write except [run_fit, run_apply, run_convert]
 

@@ -15,6 +15,11 @@ pub table Refusal    | message: Str {
   residual_too_long  | "a station that was left out has a residual that's too long to report"
 }
 
+// Whether it's about the number or the layout of the stations that were given to the fit.
+pub fn Refusal.is_about_layout(self) -> Bool {
+  self is :too_few_stations | :source_on_one_line | :target_on_one_line
+}
+
 // Metres, rounded as they're reported, so that a flag always agrees with the number beside it.
 pub type Distance = Decimal(4)
 

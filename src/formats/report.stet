@@ -4,7 +4,8 @@ pub module
 import unicode
 import ../datum/parameters { Parameters }
 import ../datum/transform { small_angle_error }
-import ../fitting/fit { Distance, Fit, Residual }
+import ../fitting/fit { Distance, Fit, Refusal, Residual }
+import ../fitting/leave_out { Outcome }
 import ../fitting/matching { Matching }
 
 type Arcseconds = Decimal(6)
@@ -35,7 +36,18 @@ fn id_list(title: Str, ids: [Text]) -> Text {
   text
 }
 
-pub fn of_fit(fitted: Fit, threshold: Distance) -> Text {
+pub fn of_outcome(outcome: Outcome, threshold: Distance) -> Text {
+  var text = of_fit(outcome.fitted, threshold)
+  if outcome.checks is some(checks) {
+    text.add("\nCheck stations: {checks.residuals.size}\n")
+    text.add(residual_table(checks.residuals))
+    text.add("RMS of the check stations: {checks.rms} m\n")
+  }
+
+  text
+}
+
+fn of_fit(fitted: Fit, threshold: Distance) -> Text {
   outlier_count = fitted.residuals.count(residual => residual.is_outlier)
   "\nParameters, in the {fitted.record.convention.label} convention:\n"
     + parameter_table(fitted.record)
@@ -43,6 +55,14 @@ pub fn of_fit(fitted: Fit, threshold: Distance) -> Text {
     + residual_table(fitted.residuals)
     + "\nRMS residual: {fitted.rms} m\n"
     + "Outliers past {threshold} m: {outlier_count}\n"
+}
+
+pub fn of_refusal(refusal: Refusal, has_checks: Bool) -> Text {
+  if has_checks and refusal.is_about_layout() {
+    return "{refusal.message} (check stations weren't counted)"
+  }
+
+  refusal.message
 }
 
 // Returns none unless other software may get coordinates that differ by a millimetre or more.
