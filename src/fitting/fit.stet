@@ -13,6 +13,7 @@ pub table Refusal    | message: Str {
   target_on_one_line | "the shared stations are all on one line in the target file"
   out_of_range       | "the two files are so unlike that a parameter file can't hold their scale or shift"
   residual_too_long  | "a station that was left out has a residual that's too long to report"
+  too_many_outliers  | "there are too many outliers to reject, so try a larger --threshold, or a run without --reject"
 }
 
 // Whether it's about the number or the layout of the stations that were given to the fit.
@@ -82,6 +83,15 @@ pub fn fit(pairs: [Pair], convention: Convention, threshold: Distance) -> Fit {
 
   record = solve(pairs).in_convention(convention)
   measure(record, pairs, threshold) catch _ {
+    panic("a fit's residuals are as small as its targets")
+  }
+}
+
+// Returns the RMS that `fit` would give, without the cost of rounding each residual. Returns none
+// if `fit` would refuse.
+internal fn trial_rms(pairs: [Pair]) -> Distance? {
+  record = solve(pairs) catch _ { return none }
+  rms_of(pairs, Transform.of(record)) catch _ {
     panic("a fit's residuals are as small as its targets")
   }
 }
