@@ -6,7 +6,7 @@ import ./datum/parameters { Convention, Parameters }
 import ./datum/stations { Stations }
 import ./datum/transform { Transform }
 import ./fitting/fit { Distance }
-import ./fitting/leave_out
+import ./fitting/leave_out { Plan }
 import ./fitting/matching { Pair, match_by_id }
 import ./formats/coordinate_file
 import ./formats/parameter_file
@@ -28,6 +28,7 @@ data FitOptions {
   out: cli.File,                // the parameter file to write
   threshold: Threshold = 0.05,  // flag the residuals that are longer than this
   check: List<cli.AnyText>,     // keep this station out of the fit, and report its residual
+  reject: List<Bool>,           // leave out one station at a time, until none is flagged
 }
 
 data ApplyOptions {
@@ -98,13 +99,20 @@ fn read_stations(file: cli.File) -> Stations {
   coordinate_file.decode(contents) catch e { fail Failure.bad_input("{file.text()}: {e.message}") }
 }
 
-fn read_checks(options: FitOptions, pairs: [Pair]) -> Set<Text> {
-  leave_out.check_ids(options.check.map(id => id.text()), pairs) catch e {
+fn read_plan(options: FitOptions, pairs: [Pair]) -> Plan {
+  // `cli` lets a Bool be repeated, even with `reject_repeats`. So the flag is a List of its uses.
+  if options.reject.size > 1 {
+    fail Failure.bad_input("--reject was given twice (see --help)")
+  }
+
+  checked = leave_out.check_ids(options.check.map(id => id.text()), pairs) catch e {
     match e {
       :unmatched(id) => fail Failure.bad_input("--check {id}: that id isn't in both files")
-      :repeated(id) => fail Failure.bad_input("--check {id} was given twice")
+      :repeated(id) => fail Failure.bad_input("--check {id} was given twice (see --help)")
     }
   }
+
+  Plan { checked, rejects: not options.reject.is_empty() }
 }
 
 fn write_failure(cause: io.Error) -> Failure {
@@ -166,10 +174,10 @@ fn run_fit(source_file: cli.File, target_file: cli.File, options: FitOptions) {
 
   // The fit gets just the matched stations, and the user's options. By then the unmatched ids have
   // been listed, so they are even if it's refused.
-  claim before leave_out.fit_the_rest(pairs, checked, convention, threshold) {
+  claim before leave_out.fit_the_rest(pairs, plan, convention, threshold) {
     convention == options.convention
       and threshold == options.threshold
-      and any read_checks(given, _) returned ids { given == options and identical(ids, checked) }
+      and any read_plan(given, _) returned wanted { given == options and identical(wanted, plan) }
       and any match_by_id(_, _) returned matching {
         identical(pairs, matching.pairs) and write(report.of_matching(matching), none) returned _
       }
@@ -178,9 +186,9 @@ fn run_fit(source_file: cli.File, target_file: cli.File, options: FitOptions) {
   // No file is written but --out, which gets that fit's record once its report has been printed.
   claim before write(text, out) {
     out is none
-      or (out == options.out and any leave_out.fit_the_rest returned found {
+      or (out == options.out and any leave_out.fit_the_rest(_, plan) returned found {
         text == parameter_file.encode(found.fitted.record)
-          and write(report.of_outcome(found, options.threshold), none) returned _
+          and write(report.of_outcome(found, plan.rejects, options.threshold), none) returned _
       })
   }
 
@@ -189,19 +197,19 @@ fn run_fit(source_file: cli.File, target_file: cli.File, options: FitOptions) {
   claim never uses files except [files.read, write]
 
   matched = match_by_id(read_stations(source_file), read_stations(target_file))
-  checked = read_checks(options, matched.pairs)
+  plan = read_plan(options, matched.pairs)
   refuse_to_overwrite(source_file, options.out)
   refuse_to_overwrite(target_file, options.out)
 
   // This comes before the fit, since mistyped ids are the likeliest reason for too few stations.
   write(report.of_matching(matched), none)
   outcome = leave_out.fit_the_rest(
-    matched.pairs, checked, options.convention, options.threshold,
+    matched.pairs, plan, options.convention, options.threshold,
   ) catch refusal {
-    fail Failure.refused(report.of_refusal(refusal, has_checks: not checked.is_empty()))
+    fail Failure.refused(report.of_refusal(refusal, has_checks: not plan.checked.is_empty()))
   }
 
-  write(report.of_outcome(outcome, options.threshold), none)
+  write(report.of_outcome(outcome, plan.rejects, options.threshold), none)
   warn_of_large_rotation(outcome.fitted.record)
   write(parameter_file.encode(outcome.fitted.record), options.out)
 }
@@ -255,12 +263,12 @@ fn run(command: Command) {
     run_fit returned _ or run_apply returned _ or run_convert returned _
   }
 
-  // The inputs get the blame exactly if one couldn't be read, would have been overwritten, or
-  // doesn't agree with --check.
+  // The inputs get the blame exactly if one couldn't be read or would have been overwritten, or if
+  // --check or --reject was misused.
   claim (fails Failure.bad_input(_))
     == (read_stations failed _
       or read_parameters failed _
-      or read_checks failed _
+      or read_plan failed _
       or io.is_same_file returned true)
 
   claim never uses write except [run_fit, run_apply, run_convert]
@@ -283,6 +291,11 @@ fn report_failure(failure: Failure) -> u8 {
   io.report(exit_code, "datumfit: {system.unquoted_line(message)}")
 }
 
+// `cli` says that every List can be repeated, but --reject can't.
+fn help_line(line: Str) -> Text {
+  if line.starts_with("  --reject ") { line.trim_suffix(" (can be repeated)") } else { line }
+}
+
 fn main() -> u8 {
   claim before run(given) { cli.read<Command> returned given }
   claim if run failed _ { result != 0 }
@@ -295,7 +308,7 @@ fn main() -> u8 {
     if e.reason is not :help { return cli.report(e) }
 
     // `cli` could print the help, but wouldn't exit with 3 if it was lost.
-    help = e.help.map(line => "{line}\n").join("")
+    help = e.help.map(line => "{help_line("{line}")}\n").join("")
     write(help, none) catch failure { return report_failure(failure) }
     return 0
   }

@@ -324,7 +324,7 @@ test "a check id that isn't in both files, or is given twice, is a bad command l
     ("--check OLD7", "--check OLD7: that id isn't in both files"),
     ("--check MILL --check GPS12", "--check GPS12: that id isn't in both files"),
     ("--check MILL,TOR", "--check MILL,TOR: that id isn't in both files"),
-    ("--check MILL --check TOR --check MILL", "--check MILL was given twice"),
+    ("--check MILL --check TOR --check MILL", "--check MILL was given twice (see --help)"),
   )
   with_tool(() => {
     expect run_command("{fit_example} --convention position-vector {options}")
@@ -363,6 +363,166 @@ test "a check station whose residual is too long to report refuses the fit" with
       ..refused(1, "a station that was left out has a residual that's too long to report"),
       stdout: all_matched(4),
     }
+  })
+}
+
+const example_without_mill = """
+
+  Parameters, in the position-vector convention:
+  tx      446.789082  m
+  ty     -124.718645  m
+  tz      541.861879  m
+  rx        0.165575  arcsec
+  ry        0.234211  arcsec
+  rz        0.838620  arcsec
+  scale      -20.496  ppm
+
+  Residuals in metres, as target minus transformed source:
+  id           dx       dy       dz  length
+  BEACON  -0.0011   0.0034   0.0016  0.0040
+  CAIRN   -0.0003  -0.0021   0.0005  0.0021
+  FORD     0.0021   0.0017   0.0009  0.0028
+  KNOLL    0.0006   0.0033  -0.0022  0.0040
+  SPIRE    0.0034  -0.0039  -0.0024  0.0057
+  TOR     -0.0048  -0.0025   0.0015  0.0056
+
+  RMS residual: 0.0042 m
+  Outliers past 0.0500 m: 0
+
+  Rejected stations: 1
+  id         dx      dy      dz  length
+  MILL  -0.0065  0.1250  0.0003  0.1251  OUTLIER
+
+  """
+
+test "--reject takes the blunder out of the example" with scenarios {
+  with_tool(() => {
+    expect run_command("{fit_example} --convention position-vector --reject")
+      == CommandResult { stdout: example_report.cut_text("\nParameters").0 + example_without_mill }
+    expect written_record() == Parameters {
+      convention: :position_vector,
+      shift: parameters.Shift { x: 446.789082, y: -124.718645, z: 541.861879 },
+      rotation: parameters.Rotation { x: 165_575, y: 234_211, z: 838_620 },
+      scale: -20_496,
+    }
+  })
+}
+
+test "--reject finds a blunder that doesn't have the longest residual" with scenarios {
+  source = corners_source + "E,3900800,-94000,4999400\n"
+  target = corners_target + "E,3900900.3,-94050,4999425.4\n"
+  rejected = """
+
+    Rejected stations: 1
+    id      dx      dy      dz  length
+    E   0.3000  0.0000  0.4000  0.5000  OUTLIER
+
+    """
+  with_tool(() => {
+    expect fit_rows(source, target, "--reject")
+      == CommandResult { stdout: all_matched(5) + corners_report + rejected }
+    expect written_record() == parameter_file.decode(plain_shift_file)
+  })
+}
+
+test "rejected stations come in their order, before the checks, which are never rejected"
+    with scenarios {
+  source = """
+    id,x,y,z
+    A,3899200,-101000,5000600
+    B,3899200,-99000,5000600
+    Q,3900000,-97000,5000000
+    C,3900800,-101000,4999400
+    P,3900000,-103000,5000000
+    D,3900800,-99000,4999400
+    E,3900000,-100000,5000000
+    K,3900400,-99500,4999700
+    """
+  target = """
+    id,x,y,z
+    A,3899300,-101050,5000625
+    B,3899300,-99050,5000625
+    Q,3900100,-97049.5,5000025
+    C,3900900,-101050,4999425
+    P,3900100,-103050.5,5000025
+    D,3900900,-99050,4999425
+    E,3900100,-100050,5000025
+    K,3900502,-99550,4999725
+    """
+  fitted = corners_report
+    .replace("position-vector", "coordinate-frame")
+    .replace("\n\nRMS", "\nE   0.0000  0.0000  0.0000  0.0000\n\nRMS")
+    .replace("0.0500", "0.0200")
+  left_out = """
+
+    Rejected stations: 2
+    id      dx       dy      dz  length
+    P   0.0000  -0.5000  0.0000  0.5000  OUTLIER
+    Q   0.0000   0.5000  0.0000  0.5000  OUTLIER
+
+    Check stations: 1
+    id      dx      dy      dz  length
+    K   2.0000  0.0000  0.0000  2.0000  OUTLIER
+    RMS of the check stations: 2.0000 m
+
+    """
+  with_tool(() => {
+    write_file("a", source)
+    write_file("b", target)
+    options = "--threshold 0.02 --check K --reject"
+    expect run_command("fit a b --convention coordinate-frame --out new {options}")
+      == CommandResult { stdout: all_matched(8) + fitted + left_out }
+    expect written_record()
+      == parameter_file.decode(plain_shift_file).in_convention(:coordinate_frame)
+  })
+}
+
+test "--reject says when it rejected nothing, and can't be given twice" with scenarios {
+  with_tool(() => {
+    expect fit_rows(corners_source, corners_target, "--reject")
+      == CommandResult { stdout: all_matched(4) + corners_report + "\nRejected stations: 0\n" }
+    expect fit_rows(corners_source, corners_target, "--reject --reject")
+      == refused(2, "--reject was given twice (see --help)")
+  })
+}
+
+test "the help says that only --check can be repeated" with scenarios {
+  with_tool(() => {
+    help = run_command("fit --help").stdout
+    repeatable = help.lines().filter(line => line.contains("repeated"))
+    expect repeatable.size == 1 and repeatable[0].starts_with("  --check ID")
+    expect help.contains("  --reject ")
+  })
+}
+
+fn too_many_outliers(shared_count: Int) -> CommandResult {
+  advice = "so try a larger --threshold, or a run without --reject"
+  CommandResult {
+    ..refused(1, "there are too many outliers to reject, {advice}"),
+    stdout: all_matched(shared_count),
+  }
+}
+
+test "a check station isn't one of the four that a rejection has to leave" with scenarios {
+  source = corners_source + "E,3900800,-99000,4999400\n"
+  target =
+    corners_target.replace("B,3900100,-98050", "B,3900100,-98049") + "E,3900900,-99050,4999425\n"
+  with_tool(() => {
+    expect fit_rows(source, target, "--check E --reject") == too_many_outliers(5)
+    expect scenarios.read_file("new") is none
+  })
+}
+
+test "half of the stations can't be rejected" with scenarios {
+  source = corners_source
+    + "E,3900800,-99000,4999400\nF,3900400,-99700,4999700\n"
+    + "G,3900800,-98500,4999400\nH,3901200,-99500,4999100\n"
+  target = corners_target
+    + "E,3900964,-99050,4999425\nF,3900500,-99734,4999725\n"
+    + "G,3900900,-98550,4999429\nH,3901300,-99551,4999125\n"
+  with_tool(() => {
+    expect fit_rows(source, target, "--reject") == too_many_outliers(8)
+    expect scenarios.read_file("new") is none
   })
 }
 

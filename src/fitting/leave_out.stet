@@ -2,9 +2,10 @@
 pub module
 
 import unicode
-import ../datum/parameters { Convention }
+import ../datum/parameters { Convention, Parameters }
 import ./fit { Distance, Fit, fit, measure }
 import ./matching { Pair }
+import ./rejection { Cleaned, fit_without_outliers }
 
 pub type BadCheck = unmatched(Text) | repeated(Text)
 
@@ -25,24 +26,35 @@ pub fn check_ids(typed: [Text], pairs: [Pair]) -> Set<Text> {
   ids
 }
 
-// `checks` is the fitted record against the check stations, if there are any.
-pub data Outcome { fitted: Fit, checks: Fit? }
+// What to leave out: the check stations with these ids, and outliers if `rejects`.
+pub data Plan { checked: Set<Text>, rejects: Bool }
+
+// `rejected` and `checks` are the fitted record against those stations, if there are any.
+pub data Outcome { fitted: Fit, rejected: Fit?, checks: Fit? }
 
 pub fn fit_the_rest(
   take pairs: List<Pair>,
-  checked: Set<Text>,
+  plan: Plan,
   convention: Convention,
   threshold: Distance,
 ) -> Outcome {
-  check_pairs = pairs.filter(pair => checked.has(pair.id))
-  pairs.retain(pair => not checked.has(pair.id))
-  fitted = fit(pairs, convention, threshold)
+  check_pairs = pairs.filter(pair => plan.checked.has(pair.id))
+  pairs.retain(pair => not plan.checked.has(pair.id))
+  cleaned = if plan.rejects {
+    fit_without_outliers(pairs, convention, threshold)
+  } else {
+    Cleaned { fitted: fit(pairs, convention, threshold), rejected: [] }
+  }
+
+  Cleaned { fitted, rejected } = take cleaned
+  record = fitted.record
   Outcome {
     fitted,
-    checks: if check_pairs.is_empty() {
-      none
-    } else {
-      measure(fitted.record, check_pairs, threshold)
-    },
+    rejected: measure_any(record, rejected, threshold),
+    checks: measure_any(record, check_pairs, threshold),
   }
+}
+
+fn measure_any(record: Parameters, pairs: [Pair], threshold: Distance) -> Fit? {
+  if pairs.is_empty() { none } else { measure(record, pairs, threshold) }
 }

@@ -31,7 +31,8 @@ test "where a check station is makes no difference to the fit" (
     target: vec3(F64(target[0]), F64(target[1]), F64(target[2])) / 3.0,
   })
 
-  outcome = fit_the_rest(pairs, Set.of(["K"]), :position_vector, 0.05)
+  plan = Plan { checked: Set.of(["K"]), rejects: each(false, true) }
+  outcome = fit_the_rest(pairs, plan, :position_vector, 0.05)
   expect outcome.fitted == fit(kept, :position_vector, 0.05)
   expect outcome.checks is some(checks) and checks.residuals.map(row => row.id) == ["K"]
 }

@@ -36,8 +36,15 @@ fn id_list(title: Str, ids: [Text]) -> Text {
   text
 }
 
-pub fn of_outcome(outcome: Outcome, threshold: Distance) -> Text {
+pub fn of_outcome(outcome: Outcome, rejects: Bool, threshold: Distance) -> Text {
   var text = of_fit(outcome.fitted, threshold)
+  if outcome.rejected is some(rejected) {
+    text.add("\nRejected stations: {rejected.residuals.size}\n")
+    text.add(residual_table(rejected.residuals))
+  } else if rejects {
+    text.add("\nRejected stations: 0\n")
+  }
+
   if outcome.checks is some(checks) {
     text.add("\nCheck stations: {checks.residuals.size}\n")
     text.add(residual_table(checks.residuals))
