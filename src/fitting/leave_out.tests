@@ -1,5 +1,6 @@
 import vectors { vec3 }
 import ../datum/stations { Vector }
+import ./fit { Refusal }
 
 fn named(ids: [Str]) -> List<Pair> {
   ids.map(id => Pair { id, source: Vector.zero(), target: Vector.zero() })
@@ -35,4 +36,76 @@ test "where a check station is makes no difference to the fit" (
   outcome = fit_the_rest(pairs, plan, :position_vector, 0.05)
   expect outcome.fitted == fit(kept, :position_vector, 0.05)
   expect outcome.checks is some(checks) and checks.residuals.map(row => row.id) == ["K"]
+}
+
+// Stations on a small grid, so that lines, ties and shared spots are common.
+type Step = Int where -2 <= it <= 2
+type Role = good | good_too | noisy | blunder | check
+data Drawn { north: Step, east: Step, error: [Step; 3], role: Role }
+type Network = List<Drawn> where it.size <= 12
+
+fn Drawn.pair(self, id: Str) -> Pair {
+  metres = match @role {
+    :good | :good_too => 0.0
+    :noisy => 0.01
+    :blunder | :check => 0.25
+  }
+
+  source =
+    vec3(3_900_000.0 + F64(@north) * 800.0, F64(@east) * 1000.0, 5_000_000.0 - F64(@north) * 600.0)
+  error = vec3(F64(@error[0]), F64(@error[1]), F64(@error[2])) * metres
+  Pair { id, source, target: source + vec3(100.0, -50.0, 25.0) + error }
+}
+
+// The ticket's rule, with a whole fit for each trial. Returns the last fit and the rejected ids.
+fn model(first: [Pair], convention: Convention, threshold: Distance) -> (Fit, List<Text>) {
+  var rejected = List<Text>()
+  loop {
+    current = fit(first.filter(pair => not rejected.has(pair.id)), convention, threshold)
+    if current.residuals.all(row => row.length <= threshold) { return (current, rejected) }
+
+    var ranked = List<(Distance, Distance, List<u8>)>()
+    for row in current.residuals {
+      others = first.filter(pair => pair.id != row.id and not rejected.has(pair.id))
+      trial = fit(others, convention, threshold) catch _ { continue }
+      if others.size >= 4 and others.size * 2 > first.size {
+        ranked.push((trial.rms, -row.length, copy row.id.bytes))
+      }
+    }
+
+    ranked.sort()
+    if ranked.is_empty() { fail Refusal.too_many_outliers }
+    rejected.push(ranked[0].2.utf8_lossy())
+  }
+}
+
+fn ids_of(table: Fit?) -> List<Text> {
+  if table is some(found) { found.residuals.map(row => row.id) } else { [] }
+}
+
+test "rejection agrees with a plain model" (
+  network: Network,
+  convention: Convention,
+  threshold_steps: u8,
+) {
+  // The ids sort in another order than the stations are listed in.
+  pairs = List.filled_by(network.size, i => network[i].pair("S{i * 5 % 12}"))
+  checks = List
+    .filled_by(network.size, i => i)
+    .filter(i => network[i].role == :check)
+    .map(i => pairs[i].id)
+  threshold = Distance.units(Int(threshold_steps) * 10)
+  plan = Plan { checked: Set.of(checks), rejects: true }
+  (fitted, rejected) = model(
+    pairs.filter(pair => not checks.has(pair.id)),
+    convention,
+    threshold,
+  ) catch expected {
+    expect fit_the_rest(pairs, plan, convention, threshold) fails expected
+    return
+  }
+
+  outcome = fit_the_rest(pairs, plan, convention, threshold)
+  expect outcome.fitted == fitted
+  expect (ids_of(outcome.rejected), ids_of(outcome.checks)) == (rejected, checks)
 }
