@@ -100,6 +100,11 @@ fn read_stations(file: cli.File) -> Stations {
 }
 
 fn read_plan(options: FitOptions, pairs: [Pair]) -> Plan {
+  claim if succeeds {
+    result.rejects == (options.reject.size == 1)
+      and identical(result.checked, leave_out.check_ids(options.check.map(id => id.text()), pairs))
+  }
+
   // `cli` lets a Bool be repeated, even with `reject_repeats`. So the flag is a List of its uses.
   if options.reject.size > 1 {
     fail Failure.bad_input("--reject was given twice (see --help)")
@@ -177,7 +182,9 @@ fn run_fit(source_file: cli.File, target_file: cli.File, options: FitOptions) {
   claim before leave_out.fit_the_rest(pairs, plan, convention, threshold) {
     convention == options.convention
       and threshold == options.threshold
-      and any read_plan(given, _) returned wanted { given == options and identical(wanted, plan) }
+      and any read_plan(given, shared) returned wanted {
+        given == options and identical(shared, pairs[..]) and identical(wanted, plan)
+      }
       and any match_by_id(_, _) returned matching {
         identical(pairs, matching.pairs) and write(report.of_matching(matching), none) returned _
       }

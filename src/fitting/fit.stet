@@ -96,6 +96,15 @@ internal fn trial_rms(pairs: [Pair]) -> Distance? {
   }
 }
 
+pub proof fn a_trial_has_the_rms_of_its_fit(
+  pairs: [Pair],
+  convention: Convention,
+  threshold: Distance,
+) {
+  claim if fit(pairs, convention, threshold) returns found { trial_rms(pairs) == found.rms }
+  claim if fit(pairs, convention, threshold) fails _ { trial_rms(pairs) is none }
+}
+
 // The record is in the position-vector convention.
 fn solve(pairs: [Pair]) -> Parameters {
   if pairs.size < 3 { fail Refusal.too_few_stations }
@@ -109,6 +118,10 @@ fn solve(pairs: [Pair]) -> Parameters {
 internal fn measure(record: Parameters, pairs: [Pair], threshold: Distance) -> Fit {
   require not pairs.is_empty()
 
+  claim if succeeds {
+    result.record == record and has_residuals_of(result, pairs, threshold)
+  }
+
   applied = Transform.of(record)
   Fit {
     record,
@@ -120,6 +133,28 @@ internal fn measure(record: Parameters, pairs: [Pair], threshold: Distance) -> F
 fn rms_of(pairs: [Pair], applied: Transform) -> Distance {
   squares = pairs.sum(pair => (pair.target - applied.apply(pair.source)).length_squared())
   distance((squares / F64(pairs.size)).sqrt())
+}
+
+internal spec fn has_residuals_of(found: Fit, pairs: [Pair], threshold: Distance) -> Bool {
+  found.residuals.size == pairs.size and every i, residual in found.residuals {
+    is_residual_of(residual, pairs[i], found.record, threshold)
+  }
+}
+
+// It's what's left by applying the record, and is flagged exactly if that's past the threshold.
+internal spec fn is_residual_of(
+  residual: Residual,
+  pair: Pair,
+  record: Parameters,
+  threshold: Distance,
+) -> Bool {
+  miss = pair.target - Transform.of(record).apply(pair.source)
+  residual.id == pair.id
+    and is_rounded(residual.x, miss.x)
+    and is_rounded(residual.y, miss.y)
+    and is_rounded(residual.z, miss.z)
+    and is_rounded(residual.length, miss.length())
+    and residual.is_outlier == (residual.length > threshold)
 }
 
 spec fn is_rounded(reported: Distance, metres: F64) -> Bool {

@@ -3,14 +3,24 @@ pub module
 
 import unicode
 import ../datum/parameters { Convention, Parameters }
-import ./fit { Distance, Fit, fit, measure }
+import ./fit { Distance, Fit, Residual, fit, has_residuals_of, is_residual_of, measure }
 import ./matching { Pair }
-import ./rejection { Cleaned, fit_without_outliers }
+import ./rejection { Cleaned, fit_without_outliers, without }
 
 pub type BadCheck = unmatched(Text) | repeated(Text)
 
 // Returns the ids of the check stations, from the ids as they were typed.
 pub fn check_ids(typed: [Text], pairs: [Pair]) -> Set<Text> {
+  claim if succeeds {
+    result.size == typed.size and every id: Text {
+      result.has(id) == typed.any(text => unicode.trim(text) == id)
+    }
+  }
+
+  claim if succeeds {
+    every id in result { pairs.any(pair => pair.id == id) }
+  }
+
   var ids = Set<Text>()
   for text in typed {
     id = unicode.trim(text)
@@ -38,8 +48,52 @@ pub fn fit_the_rest(
   convention: Convention,
   threshold: Distance,
 ) -> Outcome {
-  check_pairs = pairs.filter(pair => plan.checked.has(pair.id))
-  pairs.retain(pair => not plan.checked.has(pair.id))
+  proved require pairs.all_distinct(pair => pair.id)
+
+  // A station that's left out has no pull. The fit is the plain one of the others, in their order.
+  claim if succeeds {
+    fit(
+      not_left_out(pairs, plan.checked, result.rejected),
+      convention,
+      threshold,
+    ) returns result.fitted
+  }
+
+  // Rejection leaves no flagged station in the fit, and only happens if it was asked for.
+  claim if succeeds and plan.rejects {
+    every row in result.fitted.residuals { not row.is_outlier and row.length <= threshold }
+  }
+
+  claim if succeeds and not plan.rejects { result.rejected is none }
+
+  // Each station is in exactly one table, and no other id is in any.
+  claim if succeeds {
+    every id: Text {
+      row_count(result.fitted, id) + row_count(result.rejected, id) + row_count(result.checks, id)
+        == Int(pairs.any(pair => pair.id == id))
+    }
+  }
+
+  // The last table has just the check stations, in order, with what the fitted record leaves.
+  claim if succeeds {
+    is_table_of(result.checks, checks_among(pairs, plan.checked), result.fitted.record, threshold)
+  }
+
+  // A rejected station's residual comes from the fitted record too.
+  claim if succeeds {
+    has_rows_from(result.rejected, pairs, result.fitted.record, threshold)
+  }
+
+  // A refusal of the first fit stands, and there's no other unless something is to be left out.
+  claim if fit(not_checks(pairs, plan.checked), convention, threshold) fails refusal {
+    fails refusal
+  }
+
+  claim if fails and not plan.rejects and plan.checked.is_empty() {
+    fit(pairs, convention, threshold) fails _
+  }
+
+  check_pairs = split_off_checks(edit pairs, plan.checked)
   cleaned = if plan.rejects {
     fit_without_outliers(pairs, convention, threshold)
   } else {
@@ -47,14 +101,128 @@ pub fn fit_the_rest(
   }
 
   Cleaned { fitted, rejected } = take cleaned
+  spec kept = without(pairs, rejected)
+  prove if not plan.rejects { identical(kept, pairs[..]) }
+  prove fit(kept, convention, threshold) returns fitted
+  prove is_permutation(kept + rejected, pairs)
+  proof same_ids(fitted.residuals, kept)
   record = fitted.record
-  Outcome {
+  outcome = Outcome {
     fitted,
     rejected: measure_any(record, rejected, threshold),
     checks: measure_any(record, check_pairs, threshold),
   }
+
+  proof same_stations_stay(old pairs, plan.checked, rejected, outcome.rejected)
+  proof counts_add_up(old pairs, plan.checked, kept, rejected)
+  proof rejected_are_stations(old pairs, plan.checked, kept, rejected)
+  proof rows_are_from(outcome.rejected, rejected, old pairs, record, threshold)
+  prove identical(kept, not_left_out(old pairs, plan.checked, outcome.rejected))
+  prove every id: Text { row_count(outcome.fitted, id) == id_count(kept, id) }
+  prove every id: Text { row_count(outcome.rejected, id) == id_count(rejected, id) }
+  prove every id: Text {
+    row_count(outcome.checks, id) == id_count(checks_among(old pairs, plan.checked), id)
+  }
+
+  outcome
+}
+
+fn split_off_checks(edit pairs: List<Pair>, checked: Set<Text>) -> List<Pair> {
+  claim identical(result[..], checks_among(old pairs, checked))
+  claim identical(pairs[..], not_checks(old pairs, checked))
+  claim if checked.is_empty() { result.is_empty() and identical(pairs, old pairs) }
+
+  check_pairs = pairs.filter(pair => checked.has(pair.id))
+  pairs.retain(pair => not checked.has(pair.id))
+  check_pairs
 }
 
 fn measure_any(record: Parameters, pairs: [Pair], threshold: Distance) -> Fit? {
+  claim if pairs.is_empty() { succeeds }
+  claim if succeeds { is_table_of(result, pairs, record, threshold) }
+  claim if succeeds {
+    every id: Text { row_count(result, id) == id_count(pairs, id) }
+  }
+
   if pairs.is_empty() { none } else { measure(record, pairs, threshold) }
+}
+
+spec fn checks_among(pairs: [Pair], checked: Set<Text>) -> [Pair] {
+  pairs.filter(pair => checked.has(pair.id))
+}
+
+spec fn not_checks(pairs: [Pair], checked: Set<Text>) -> [Pair] {
+  pairs.filter(pair => not checked.has(pair.id))
+}
+
+spec fn not_left_out(pairs: [Pair], checked: Set<Text>, rejected: Fit?) -> [Pair] {
+  pairs.filter(pair => not checked.has(pair.id) and row_count(rejected, pair.id) == 0)
+}
+
+spec fn id_count(pairs: [Pair], id: Text) -> Int { pairs.count(pair => pair.id == id) }
+
+spec fn row_count(table: Fit?, id: Text) -> Int {
+  if table is some(found) { found.residuals.count(row => row.id == id) } else { 0 }
+}
+
+spec fn is_table_of(table: Fit?, pairs: [Pair], record: Parameters, threshold: Distance) -> Bool {
+  found = table else return pairs.is_empty()
+  found.record == record and has_residuals_of(found, pairs, threshold)
+}
+
+spec fn has_rows_from(table: Fit?, pairs: [Pair], record: Parameters, threshold: Distance) -> Bool {
+  found = table else return true
+  every row in found.residuals {
+    any pair in pairs { is_residual_of(row, pair, record, threshold) }
+  }
+}
+
+proof fn same_ids(rows: [Residual], pairs: [Pair]) {
+  require rows.size == pairs.size, every i, row in rows { row.id == pairs[i].id }
+
+  claim every id: Text { rows.count(row => row.id == id) == id_count(pairs, id) }
+}
+
+proof fn same_stations_stay(pairs: [Pair], checked: Set<Text>, rejected: [Pair], table: Fit?) {
+  require every id: Text { row_count(table, id) == id_count(rejected, id) }
+
+  claim identical(
+    not_left_out(pairs, checked, table),
+    without(not_checks(pairs, checked), rejected),
+  )
+}
+
+proof fn counts_add_up(pairs: [Pair], checked: Set<Text>, kept: [Pair], rejected: [Pair]) {
+  require pairs.all_distinct(pair => pair.id)
+  require is_permutation(kept + rejected, not_checks(pairs, checked))
+
+  claim every id: Text {
+    id_count(kept, id) + id_count(rejected, id) + id_count(checks_among(pairs, checked), id)
+      == Int(pairs.any(pair => pair.id == id))
+  }
+}
+
+proof fn rejected_are_stations(pairs: [Pair], checked: Set<Text>, kept: [Pair], rejected: [Pair]) {
+  require is_permutation(kept + rejected, not_checks(pairs, checked))
+
+  claim every pair in rejected {
+    any other in pairs { identical(other, pair) }
+  }
+
+  permutation_has_same_items(kept + rejected, not_checks(pairs, checked))
+}
+
+proof fn rows_are_from(
+  table: Fit?,
+  part: [Pair],
+  pairs: [Pair],
+  record: Parameters,
+  threshold: Distance,
+) {
+  require is_table_of(table, part, record, threshold)
+  require every pair in part {
+    any other in pairs { identical(other, pair) }
+  }
+
+  claim has_rows_from(table, pairs, record, threshold)
 }

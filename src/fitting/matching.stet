@@ -12,6 +12,7 @@ pub data Matching { pairs: List<Pair>, only_in_source: List<Text>, only_in_targe
 pub fn match_by_id(source: Stations, target: Stations) -> Matching {
   // The pairs are the ids that both files have, once each, with those files' coordinates.
   claim result.pairs.map(pair => pair.id) == source.keys().filter(id => target.has(id))
+  claim result.pairs.all_distinct(pair => pair.id)
   claim every pair in result.pairs {
     identical(source.get(pair.id), some(pair.source))
       and identical(target.get(pair.id), some(pair.target))

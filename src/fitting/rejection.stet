@@ -1,6 +1,6 @@
 // Takes stations out of a fit, one at a time, until none is flagged.
 import ../datum/parameters { Convention }
-import ./fit { Distance, Fit, Refusal, fit, trial_rms }
+import ./fit { Distance, Fit, Refusal, fit, has_residuals_of, trial_rms }
 import ./matching { Pair }
 
 const min_stations_left = 4
@@ -13,8 +13,42 @@ internal fn fit_without_outliers(
   convention: Convention,
   threshold: Distance,
 ) -> Cleaned {
+  proved require pairs.all_distinct(pair => pair.id)
+
+  claim if succeeds {
+    fit(without(pairs, result.rejected), convention, threshold) returns result.fitted
+      and has_residuals_of(result.fitted, without(pairs, result.rejected), threshold)
+  }
+
+  claim if succeeds {
+    every row in result.fitted.residuals { not row.is_outlier and row.length <= threshold }
+  }
+
+  claim if succeeds {
+    is_permutation(without(pairs, result.rejected) + result.rejected, pairs)
+  }
+
+  claim if succeeds {
+    left = result.fitted.residuals.size
+    result.rejected.is_empty() or (left >= 4 and 2 * left > pairs.size)
+  }
+
+  claim if fit(pairs, convention, threshold) fails refusal { fails refusal }
+  claim if fit(pairs, convention, threshold) returns first
+      and first.residuals.all(row => not row.is_outlier) {
+    succeeds and result.rejected.is_empty()
+  }
+
   var kept = copy pairs, rejected = List<Pair>()
   loop {
+    invariant rejected.is_empty()
+      or (fit(pairs, convention, threshold) returns first
+        and first.residuals.any(row => row.is_outlier))
+    invariant identical(kept[..], without(pairs, rejected))
+    invariant kept.all_distinct(pair => pair.id)
+    invariant is_permutation(kept + rejected, pairs)
+    invariant rejected.is_empty() or (kept.size >= 4 and 2 * kept.size > pairs.size)
+
     fitted = fit(kept, convention, threshold)
     if not fitted.residuals.any(residual => residual.is_outlier) {
       return Cleaned { fitted, rejected }
@@ -22,8 +56,45 @@ internal fn fit_without_outliers(
 
     if not is_enough(kept.size - 1, pairs.size) { fail Refusal.too_many_outliers }
     at = next_to_reject(kept, fitted) else fail Refusal.too_many_outliers
+    proof reject_one(pairs, rejected, at)
     rejected.push(kept.remove(at))
   }
+}
+
+internal spec fn without(pairs: [Pair], rejected: [Pair]) -> [Pair] {
+  pairs.filter(pair => not rejected.any(other => other.id == pair.id))
+}
+
+proof fn reject_one(pairs: [Pair], rejected: [Pair], at: Int) {
+  require 0 <= at < without(pairs, rejected).size
+  require without(pairs, rejected).all_distinct(pair => pair.id)
+
+  claim identical(
+    without(pairs, rejected + [without(pairs, rejected)[at]]),
+    without(pairs, rejected).without(at),
+  )
+
+  kept = without(pairs, rejected)
+  filter_one(kept, at)
+  filter_twice(pairs, rejected, kept[at])
+}
+
+proof fn filter_twice(pairs: [Pair], rejected: [Pair], next: Pair) {
+  claim identical(
+    without(pairs, rejected + [next]),
+    without(pairs, rejected).filter(pair => pair.id != next.id),
+  )
+}
+
+proof fn filter_one(kept: [Pair], at: Int) {
+  require 0 <= at < kept.size, kept.all_distinct(pair => pair.id)
+
+  claim identical(kept.filter(pair => pair.id != kept[at].id), kept.without(at))
+
+  filter_all(kept[..at], pair => pair.id != kept[at].id)
+  filter_all(kept[at + 1..], pair => pair.id != kept[at].id)
+  filter_join(kept[..at], [kept[at]], pair => pair.id != kept[at].id)
+  filter_join(kept[..at] + [kept[at]], kept[at + 1..], pair => pair.id != kept[at].id)
 }
 
 fn is_enough(left: Int, in_first_fit: Size) -> Bool {
@@ -36,6 +107,8 @@ data Trial { at: Size, rms: Distance }
 // Returns none if the fit would be refused without any one of them. A blunder drags the fit towards
 // itself, so the station with the longest residual is often a good one.
 fn next_to_reject(pairs: [Pair], fitted: Fit) -> Size? {
+  claim if result is some(at) { at < pairs.size }
+
   var trials = List<Trial>()
   for at in 0..pairs.size {
     if trial_rms(pairs[..at] + pairs[at + 1..]) is some(rms) { trials.push(Trial { at, rms }) }
