@@ -208,8 +208,6 @@ proof fn rejected_are_stations(pairs: [Pair], checked: Set<Text>, kept: [Pair], 
   claim every pair in rejected {
     any other in pairs { identical(other, pair) }
   }
-
-  permutation_has_same_items(kept + rejected, not_checks(pairs, checked))
 }
 
 proof fn rows_are_from(

@@ -15,6 +15,7 @@ internal fn fit_without_outliers(
 ) -> Cleaned {
   proved require pairs.all_distinct(pair => pair.id)
 
+  // The result is the plain fit of the stations that weren't rejected, and flags none of them.
   claim if succeeds {
     fit(without(pairs, result.rejected), convention, threshold) returns result.fitted
       and has_residuals_of(result.fitted, without(pairs, result.rejected), threshold)
@@ -24,6 +25,7 @@ internal fn fit_without_outliers(
     every row in result.fitted.residuals { not row.is_outlier and row.length <= threshold }
   }
 
+  // No station is lost or rejected twice, and enough of them are left.
   claim if succeeds {
     is_permutation(without(pairs, result.rejected) + result.rejected, pairs)
   }
@@ -33,6 +35,7 @@ internal fn fit_without_outliers(
     result.rejected.is_empty() or (left >= 4 and 2 * left > pairs.size)
   }
 
+  // A first fit that's refused, or that flags nothing, stands.
   claim if fit(pairs, convention, threshold) fails refusal { fails refusal }
   claim if fit(pairs, convention, threshold) returns first
       and first.residuals.all(row => not row.is_outlier) {
@@ -45,7 +48,6 @@ internal fn fit_without_outliers(
       or (fit(pairs, convention, threshold) returns first
         and first.residuals.any(row => row.is_outlier))
     invariant identical(kept[..], without(pairs, rejected))
-    invariant kept.all_distinct(pair => pair.id)
     invariant is_permutation(kept + rejected, pairs)
     invariant rejected.is_empty() or (kept.size >= 4 and 2 * kept.size > pairs.size)
 
@@ -59,6 +61,29 @@ internal fn fit_without_outliers(
     proof reject_one(pairs, rejected, at)
     rejected.push(kept.remove(at))
   }
+}
+
+fn is_enough(left: Int, in_first_fit: Size) -> Bool {
+  left >= min_stations_left and left > in_first_fit - left
+}
+
+// The fit without the station at this position.
+data Trial { at: Size, rms: Distance }
+
+// Returns none if every trial would be refused. A blunder drags the fit towards itself, so the
+// longest residual may be a good station's, and only breaks a tie.
+fn next_to_reject(pairs: [Pair], fitted: Fit) -> Size? {
+  claim if result is some(at) { at < pairs.size }
+
+  var trials = List<Trial>()
+  for at in 0..pairs.size {
+    if trial_rms(pairs[..at] + pairs[at + 1..]) is some(rms) { trials.push(Trial { at, rms }) }
+  }
+
+  best = try trials.min_by(
+    trial => (trial.rms, -fitted.residuals[trial.at].length, pairs[trial.at].id[..])
+  )
+  best.at
 }
 
 internal spec fn without(pairs: [Pair], rejected: [Pair]) -> [Pair] {
@@ -75,7 +100,6 @@ proof fn reject_one(pairs: [Pair], rejected: [Pair], at: Int) {
   )
 
   kept = without(pairs, rejected)
-  filter_one(kept, at)
   filter_twice(pairs, rejected, kept[at])
 }
 
@@ -84,38 +108,4 @@ proof fn filter_twice(pairs: [Pair], rejected: [Pair], next: Pair) {
     without(pairs, rejected + [next]),
     without(pairs, rejected).filter(pair => pair.id != next.id),
   )
-}
-
-proof fn filter_one(kept: [Pair], at: Int) {
-  require 0 <= at < kept.size, kept.all_distinct(pair => pair.id)
-
-  claim identical(kept.filter(pair => pair.id != kept[at].id), kept.without(at))
-
-  filter_all(kept[..at], pair => pair.id != kept[at].id)
-  filter_all(kept[at + 1..], pair => pair.id != kept[at].id)
-  filter_join(kept[..at], [kept[at]], pair => pair.id != kept[at].id)
-  filter_join(kept[..at] + [kept[at]], kept[at + 1..], pair => pair.id != kept[at].id)
-}
-
-fn is_enough(left: Int, in_first_fit: Size) -> Bool {
-  left >= min_stations_left and left > in_first_fit - left
-}
-
-// The fit without the station at this position.
-data Trial { at: Size, rms: Distance }
-
-// Returns none if the fit would be refused without any one of them. A blunder drags the fit towards
-// itself, so the station with the longest residual is often a good one.
-fn next_to_reject(pairs: [Pair], fitted: Fit) -> Size? {
-  claim if result is some(at) { at < pairs.size }
-
-  var trials = List<Trial>()
-  for at in 0..pairs.size {
-    if trial_rms(pairs[..at] + pairs[at + 1..]) is some(rms) { trials.push(Trial { at, rms }) }
-  }
-
-  best = try trials.min_by(
-    trial => (trial.rms, -fitted.residuals[trial.at].length, pairs[trial.at].id[..])
-  )
-  best.at
 }
