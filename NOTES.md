@@ -1,7 +1,7 @@
 # Notes
 
 ## Open questions
-- Should a check or rejected station be reported however far off it is? The report's numbers stop at about 9 × 10¹⁴ m, which only a scale factor above 250,000 can reach. `apply` wouldn't move such a station, so rule 6 gives it no residual. For now that run is refused with exit code 1, although a flagged check station otherwise never fails a run.
+- What should happen if `--residuals` and `--out` name the same file? The parameter file would replace the residuals, in a run that reports success. For now that's a bad command line, with exit code 2, and nothing is saved.
 
 ## Rules that must always hold
 1. Converting my parameters to the other convention and back gives exactly the record that I started with.
@@ -15,6 +15,8 @@
 9. A station that's left out has no pull on the result. The parameter file is, byte for byte, what I'd get by deleting the check and rejected stations from both files, and fitting without `--check` and `--reject`.
 10. With `--reject`, I never get parameters from a fit that has a flagged station in it.
 11. In a successful fit's report, every id that's in both files is in exactly one table.
+12. The saved residuals have exactly the stations, numbers and flags of the report's tables.
+13. When a fit succeeds, its report and its parameter file are the same with or without `--residuals`.
 
 ## Other rules
 - Ids are compared exactly, apart from the spaces around them, so `a` isn't `A` and `01` isn't `1`.
@@ -31,11 +33,15 @@
 - Residuals are rounded to 0.1 mm before they're compared with the threshold, which can have up to four decimals.
 - The id after `--check` is the next argument, even if it starts with a dash. The spaces around it are ignored, as they are in a file. Of several bad ids, only one is named.
 - A refusal for too few stations or for one line says that check stations weren't counted, if there are any.
+- If a check or rejected station's residual is too long to print, which is beyond about 9 × 10¹⁴ m, the run is refused with exit code 1. The owner has settled that.
 - A trial of `--reject` doesn't count if it would be refused for any reason, including a scale or shift that a record can't hold.
 - A rejected station is marked `OUTLIER` by its residual from the final fit, so it may have no mark. It still doesn't come back.
 - In each table of residuals, an id that's wider than 40 columns pushes its own numbers to the right, and doesn't widen the other rows.
 - The two stations at the ends of a line are found by going from the station that's farthest from the earth's centre to the one that's farthest from it, and on to the one that's farthest from that. A tie is settled by the coordinates. Distances are worked out in floating point, so a station that's exactly at the limit may count as on the line or off it.
 - Stations on one line in either file are refused. So is a fit whose scale or shift a record can't hold.
 - A refused fit still lists the unmatched ids.
-- If the report can't be printed in full, as when `| head` cuts off a long one, the parameter file isn't written. Any command whose printing is cut off says so, and exits with 3, even with `--help` or `--out /dev/stdout`.
+- If the report can't be printed in full, as when `| head` cuts off a long one, neither the residuals nor the parameter file is written. Any command whose printing is cut off says so, and exits with 3, even with `--help` or `--out /dev/stdout`.
+- `--residuals` can't name an input, under any path or link, because of rule 7. That's exit code 2, as it is for `--out`.
+- `--residuals` and `--out` may name the same stream, such as /dev/stdout, which gets the residuals and then the parameters.
+- If the parameter file can't be written, the new residuals stay saved.
 - `--out` replaces an existing file. An option that's given twice is refused, apart from `--check` with different ids.
