@@ -8,5 +8,5 @@ folder src/formats trusted
 // All that this program may access. If its code needs more, stet check says what to add.
 limits src/main.stet
   may read args
-  may edit $--out
+  may edit $--out, $--residuals
   only src/main may use files

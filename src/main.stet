@@ -11,6 +11,7 @@ import ./fitting/matching { Pair, match_by_id }
 import ./formats/coordinate_file
 import ./formats/parameter_file
 import ./formats/report
+import ./formats/residual_file
 
 // Fits, applies and converts seven-parameter datum transformations.
 type Command =
@@ -29,6 +30,7 @@ data FitOptions {
   threshold: Threshold = 0.05,  // flag the residuals that are longer than this
   check: List<cli.AnyText>,     // keep this station out of the fit, and report its residual
   reject: List<Bool>,           // leave out one station at a time, until none is flagged
+  residuals: cli.File?,         // save the residuals in this file, as CSV
 }
 
 data ApplyOptions {
@@ -47,6 +49,7 @@ FitOptions is cli.Cli {
   out as "-o --out FILE"
   threshold as "--threshold METRES"
   check as "--check ID"
+  residuals as "--residuals FILE"
 }
 
 ApplyOptions is cli.Cli { out as "-o --out FILE" }
@@ -125,11 +128,11 @@ fn write_failure(cause: io.Error) -> Failure {
 }
 
 // Call this after reading the input, so that a failure to compare the two is the output's fault.
-fn refuse_to_overwrite(input: cli.File, out: cli.File?) {
+fn refuse_to_overwrite(input: cli.File, out: cli.File?, option: Str = "--out") {
   output = out else return
   is_input = io.is_same_file(input.path(), output.path()) catch e { fail write_failure(e) }
   if is_input {
-    fail Failure.bad_input("--out would overwrite the input {input.text()}")
+    fail Failure.bad_input("{option} would overwrite the input {input.text()}")
   }
 }
 
@@ -190,13 +193,17 @@ fn run_fit(source_file: cli.File, target_file: cli.File, options: FitOptions) {
       }
   }
 
-  // No file is written but --out, which gets that fit's record once its report has been printed.
+  // No file is written until that fit's report has been printed. Then --residuals gets its
+  // residuals, and once they're saved, --out gets its record.
   claim before write(text, out) {
-    out is none
-      or (out == options.out and any leave_out.fit_the_rest(_, plan) returned found {
-        text == parameter_file.encode(found.fitted.record)
-          and write(report.of_outcome(found, plan.rejects, options.threshold), none) returned _
-      })
+    out is none or any leave_out.fit_the_rest(_, plan) returned found {
+      write(report.of_outcome(found, plan.rejects, options.threshold), none) returned _
+        and ((out == options.residuals and text == residual_file.encode(found))
+          or (out == options.out
+            and text == parameter_file.encode(found.fitted.record)
+            and (options.residuals is none
+              or write(residual_file.encode(found), options.residuals) returned _)))
+    }
   }
 
   claim if succeeds { write(out: some(options.out)) returned _ }
@@ -207,6 +214,8 @@ fn run_fit(source_file: cli.File, target_file: cli.File, options: FitOptions) {
   plan = read_plan(options, matched.pairs)
   refuse_to_overwrite(source_file, options.out)
   refuse_to_overwrite(target_file, options.out)
+  refuse_to_overwrite(source_file, options.residuals, "--residuals")
+  refuse_to_overwrite(target_file, options.residuals, "--residuals")
 
   // This comes before the fit, since mistyped ids are the likeliest reason for too few stations.
   write(report.of_matching(matched), none)
@@ -217,6 +226,7 @@ fn run_fit(source_file: cli.File, target_file: cli.File, options: FitOptions) {
   }
 
   write(report.of_outcome(outcome, plan.rejects, options.threshold), none)
+  if options.residuals is some(file) { write(residual_file.encode(outcome), file) }
   warn_of_large_rotation(outcome.fitted.record)
   write(parameter_file.encode(outcome.fitted.record), options.out)
 }
