@@ -1,7 +1,7 @@
 # Notes
 
 ## Open questions
-- What should happen if `--residuals` and `--out` name the same file? The parameter file would replace the residuals, in a run that reports success. For now that's a bad command line, with exit code 2, and nothing is saved.
+- What should happen if `--residuals` and `--out` name the same file? The parameter file would replace the residuals, in a run that reports success. For now that's a bad command line, with exit code 2, and nothing is saved. If that only shows once the residuals have been saved, as with a link to a file that didn't exist, they're kept and the exit code is 3.
 
 ## Rules that must always hold
 1. Converting my parameters to the other convention and back gives exactly the record that I started with.
@@ -42,6 +42,6 @@
 - A refused fit still lists the unmatched ids.
 - If the report can't be printed in full, as when `| head` cuts off a long one, neither the residuals nor the parameter file is written. Any command whose printing is cut off says so, and exits with 3, even with `--help` or `--out /dev/stdout`.
 - `--residuals` can't name an input, under any path or link, because of rule 7. That's exit code 2, as it is for `--out`.
-- `--residuals` and `--out` may name the same stream, such as /dev/stdout, which gets the residuals and then the parameters.
+- `--residuals` and `--out` may both name standard output, or one pipe or device, which gets the residuals and then the parameters.
 - If the parameter file can't be written, the new residuals stay saved.
 - `--out` replaces an existing file. An option that's given twice is refused, apart from `--check` with different ids.

@@ -69,7 +69,7 @@ claim before io.save_or_print(out, _) {
 claim before io.read(_, _) { io.save_or_print never called }
 
 // The only way to write is the one that replaces a file all at once.
-claim never uses files except [io.read, io.is_same_file, io.save_or_print]
+claim never uses files except [io.read, io.stat, io.is_same_file, io.is_within, io.save_or_print]
 claim never uses io.save_or_print except [write]
 
 fn read_file(file: cli.File) -> List<u8> {
@@ -141,6 +141,28 @@ fn is_standard_output(file: cli.File) -> Bool {
   var name = Text(file.text())
   while name.contains("/./") { name = name.replace("/./", "/") }
   name == "/dev/stdout" or name == "/dev/fd/1"
+}
+
+const clash_message = "--out and --residuals name the same file, so it can't write both"
+
+// Whether saving the parameter file would replace the residuals.
+fn outputs_clash(residuals: cli.File?, out: cli.File) -> Bool {
+  file = residuals else return false
+  if is_standard_output(file) and is_standard_output(out) { return false }
+  is_one_regular_file(file.path(), out.path()) catch e {
+    // No file can be at such a path, which its own write will report.
+    if e.reason is :not_folder { return false }
+    fail write_failure(e)
+  }
+}
+
+// Unlike `io.is_same_file`, this also knows a file that's yet to be made.
+fn is_one_regular_file(first: Path, second: Path) -> Bool {
+  match (io.stat(first), io.stat(second)) {
+    (some(found), some(other)) => found.kind is :file and found.is_same_file(other)
+    (none, none) => io.is_within(first, second) and io.is_within(second, first)
+    else => false
+  }
 }
 
 // Replaces the file all at once, or prints the text if there's no file.
@@ -216,6 +238,7 @@ fn run_fit(source_file: cli.File, target_file: cli.File, options: FitOptions) {
   refuse_to_overwrite(target_file, options.out)
   refuse_to_overwrite(source_file, options.residuals, "--residuals")
   refuse_to_overwrite(target_file, options.residuals, "--residuals")
+  if outputs_clash(options.residuals, options.out) { fail Failure.bad_input(clash_message) }
 
   // This comes before the fit, since mistyped ids are the likeliest reason for too few stations.
   write(report.of_matching(matched), none)
@@ -228,6 +251,9 @@ fn run_fit(source_file: cli.File, target_file: cli.File, options: FitOptions) {
   write(report.of_outcome(outcome, plan.rejects, options.threshold), none)
   if options.residuals is some(file) { write(residual_file.encode(outcome), file) }
   warn_of_large_rotation(outcome.fitted.record)
+
+  // Some names only turn out to be one file once it exists, such as a link to a new file.
+  if outputs_clash(options.residuals, options.out) { fail Failure.write_failed(clash_message) }
   write(parameter_file.encode(outcome.fitted.record), options.out)
 }
 
@@ -280,13 +306,14 @@ fn run(command: Command) {
     run_fit returned _ or run_apply returned _ or run_convert returned _
   }
 
-  // The inputs get the blame exactly if one couldn't be read or would have been overwritten, or if
-  // --check or --reject was misused.
+  // The inputs get the blame exactly if one couldn't be read or would have been overwritten, if
+  // --check or --reject was misused, or if the outputs were found to clash before the fit.
   claim (fails Failure.bad_input(_))
     == (read_stations failed _
       or read_parameters failed _
       or read_plan failed _
-      or io.is_same_file returned true)
+      or io.is_same_file returned true
+      or (outputs_clash returned true and leave_out.fit_the_rest never called))
 
   claim never uses write except [run_fit, run_apply, run_convert]
 

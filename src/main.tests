@@ -637,9 +637,11 @@ test "a refused fit, or bad input, leaves the old residuals" with scenarios {
 }
 
 test "if the residuals can't be written, the parameter file isn't either" with scenarios {
+  (path, reason) =
+    each(("nowhere/r.csv", "no such file or folder"), ("pv.json/r.csv", "it isn't a folder"))
   with_tool(() => {
-    expect run_command("{plain_fit} --residuals nowhere/r.csv") == CommandResult {
-      ..refused(3, "couldn't write the output: nowhere/r.csv: no such file or folder"),
+    expect run_command("{plain_fit} --residuals {path}") == CommandResult {
+      ..refused(3, "couldn't write the output: {path}: {reason}"),
       stdout: example_report,
     }
 
@@ -675,12 +677,42 @@ test "--residuals doesn't overwrite an input" with scenarios {
   })
 }
 
+test "the residuals and the parameters can't go to one file, whether or not it exists yet"
+    with scenarios {
+  (out, prefix) = (each("new", "cf.json"), each("", "./"))
+  with_tool(() => {
+    before = scenarios.read_file(out)
+    expect run_command("{Writer.fit.arguments} --out {out} --residuals {prefix}{out}")
+      == refused(2, "--out and --residuals name the same file, so it can't write both")
+    expect scenarios.read_file(out) == before
+  })
+}
+
+test "standard output can take the residuals and then the parameters" with scenarios {
+  with_tool(() => {
+    expect run_command(plain_fit).exit_code == 0
+    written = scenarios.read_file("new") else panic("it was written")
+    expect run_command("{Writer.fit.arguments} --out /dev/stdout --residuals /dev/stdout")
+      == CommandResult { stdout: example_report + example_residuals + written }
+  })
+}
+
 test "whatever fails, the residuals are the old file or the new one" with scenarios {
   with_tool(() => {
     // The two files aren't replaced together, so the parameter file is already the new one.
     expect run_command(plain_fit).exit_code == 0
     write_file("r.csv", "an earlier result")
     check_all_or_nothing("{plain_fit} --residuals r.csv")
+  })
+}
+
+test "two fits that save their residuals in one file act as if one ran after the other"
+    with scenarios {
+  with_tool(() => {
+    check_concurrent(
+      "{plain_fit} --residuals r.csv",
+      "{Writer.fit.arguments} --out other --reject --residuals r.csv",
+    )
   })
 }
 

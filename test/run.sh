@@ -85,6 +85,30 @@ for command in 'apply pv.json few.csv' 'convert pv.json --to coordinate-frame'; 
 done
 
 expect_lost_output_reported fit few.csv few.csv --convention position-vector --out /dev/stdout
+
+# The residuals replace neither an input nor the parameters, under any name, and aren't replaced.
+fit_few() { "$PROGRAM" fit few.csv few.csv --convention position-vector "$@"; }
+ln -s few.csv few_link.csv
+expect_exit 2 fit_few --out few.json --residuals few_link.csv
+expect_text err '--residuals would overwrite the input'
+expect_exit 2 fit_few --out pv.json --residuals link.json
+expect_text err 'name the same file'
+
+# This link leads to nothing until the residuals have been saved.
+ln -s later.csv later_link.json
+expect_exit 3 fit_few --out later_link.json --residuals later.csv
+expect_text err 'name the same file'
+expect_text later.csv 'id,use,dx,dy,dz,length,outlier'
+
+# Both may go to a device, or to standard output even if that's a file, and either to a pipe.
+expect_exit 0 fit_few --out /dev/null --residuals /dev/null
+expect_exit 0 fit_few --out few.json --residuals few_residuals.csv
+cat out few_residuals.csv few.json > expected
+expect_exit 0 fit_few --out /dev/stdout --residuals /dev/fd/1
+cmp expected out
+fit_few --out /dev/fd/5 --residuals new_residuals.csv 5>&1 > out | cmp few.json -
+fit_few --out new.json --residuals /dev/fd/5 5>&1 > out | cmp few_residuals.csv -
+
 for command in '' fit apply convert; do
   expect_lost_output_reported $command --help
 done
