@@ -2,7 +2,7 @@
 """Runs --check and --reject in the built program, $PROGRAM, on small and large files.
 
 Each result is compared with a plain fit of files from which the stations were deleted, and each
-residual with what `apply` gives.
+residual with what `apply` gives. The file that --residuals saves is compared with the report.
 """
 import math
 import os
@@ -40,6 +40,14 @@ def rows(paragraph):
     return [line.split() for line in paragraph.splitlines() if line.startswith("S")]
 
 
+def as_csv(tables):
+    lines = ["id,use,dx,dy,dz,length,outlier"]
+    for use, paragraph in tables.items():
+        for name, *cells in rows(paragraph):
+            lines.append(",".join([name, use, *cells[:4], "yes" if "OUTLIER" in cells else "no"]))
+    return "".join(line + "\n" for line in lines).encode()
+
+
 def check(count, blunder_count, check_count):
     rng = random.Random(count)
     centre = (3790644.9, -110149.21, 5111482.97)
@@ -71,6 +79,10 @@ def check(count, blunder_count, check_count):
         assert (cells[-1] == "OUTLIER") == (float(cells[3]) > 0.05), name
     rms = math.sqrt(sum(math.hypot(*miss[name]) ** 2 for name in checks) / check_count)
     assert abs(float(checked.split()[-2]) - rms) < 0.000052
+
+    assert fit(source, target, (), [*options, "--residuals", "r.csv"])[:2] == (report, written)
+    with open("r.csv", "rb") as file:
+        assert file.read() == as_csv({"fit": fitted, "rejected": rejected, "check": checked})
 
     plain_report, plain_written, _ = fit(source, target, set(chosen), ())
     assert written == plain_written
