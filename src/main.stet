@@ -228,7 +228,24 @@ fn run_fit(source_file: cli.File, target_file: cli.File, options: FitOptions) {
     }
   }
 
-  claim if succeeds { write(out: some(options.out)) returned _ }
+  // Apart from those two files, it writes nothing but the report, with --residuals or without.
+  claim before write(text, out) {
+    out is not none
+      or any match_by_id(_, _) returned matching { text == report.of_matching(matching) }
+      or any leave_out.fit_the_rest(_, plan) returned found {
+        text == report.of_outcome(found, plan.rejects, options.threshold)
+      }
+  }
+
+  // A fit that succeeds has written its record, and its residuals if they were asked for.
+  claim if succeeds {
+    any leave_out.fit_the_rest returned found {
+      write(parameter_file.encode(found.fitted.record), some(options.out)) returned _
+        and (options.residuals is none
+          or write(residual_file.encode(found), options.residuals) returned _)
+    }
+  }
+
   claim leave_out.fit_the_rest.calls.size <= 1
   claim never uses files except [files.read, write]
 

@@ -2,10 +2,17 @@
 pub module
 
 import csv
-import ../fitting/fit { Residual }
+import ../fitting/fit { Fit, Residual }
 import ../fitting/leave_out { Outcome }
 
 pub fn encode(outcome: Outcome) -> Text {
+  // Below the header is a line for each row of each table, in order, and nothing else.
+  claim result.bytes
+    == line_of(["id", "use", "dx", "dy", "dz", "length", "outlier"])
+      + lines_of(outcome.fitted.residuals, "fit")
+      + lines_if_any(outcome.rejected, "rejected")
+      + lines_if_any(outcome.checks, "check")
+
   var out = csv.Writer.for_programs(',', line_ending: :lf)
   out.write_row(["id", "use", "dx", "dy", "dz", "length", "outlier"])
   write_table(edit out, outcome.fitted.residuals, "fit")
@@ -15,6 +22,10 @@ pub fn encode(outcome: Outcome) -> Text {
 }
 
 fn write_table(edit out: csv.Writer, residuals: [Residual], use: Str) {
+  proved require is_plain(out)
+  claim is_plain(out)
+  claim out.pending_text() == (old out).pending_text() + lines_of(residuals, use)
+
   for residual in residuals {
     out.write_row([
       residual.id,
@@ -26,4 +37,22 @@ fn write_table(edit out: csv.Writer, residuals: [Residual], use: Str) {
       if residual.is_outlier { "yes" } else { "no" },
     ])
   }
+}
+
+// It quotes as a coordinate file does, and ends each line in LF.
+spec fn is_plain(out: csv.Writer) -> Bool {
+  not out.escapes_formulas() and out.separator_byte() == ',' and out.row_ending() == :lf
+}
+
+spec fn line_of(cells: [Text]) -> [u8] { csv.format_row(cells, cells.size, ',') + "\n".bytes }
+
+spec fn lines_of(residuals: [Residual], use: Str) -> [u8] {
+  residuals.flat_map(row => {
+    flag = if row.is_outlier { "yes" } else { "no" }
+    line_of([row.id, use, "{row.x}", "{row.y}", "{row.z}", "{row.length}", flag])
+  })
+}
+
+spec fn lines_if_any(table: Fit?, use: Str) -> [u8] {
+  if table is some(found) { lines_of(found.residuals, use) } else { [] }
 }
