@@ -526,6 +526,66 @@ test "half of the stations can't be rejected" with scenarios {
   })
 }
 
+// Stations that are 100 m apart on a line.
+fn line_rows(numbers: [Int], x: Int, y: Int, z: Int) -> Text {
+  numbers.map(n => "L{n},{x},{y + 100 * n},{z}\n").join("")
+}
+
+const corridor_source: Text = line_rows([1, 2, 3, 4, 5, 6, 7, 8], 3_900_000, -100_000, 5_000_000)
+const corridor_target: Text = line_rows([1, 2, 3, 4, 5, 6, 7, 8], 3_900_100, -100_050, 5_000_025)
+const side_source = "SIDE,3900640,-99550,4999520\n"
+
+test "--reject doesn't throw out good stations to suit one that the fit can't do without"
+    with scenarios {
+  side_target = each("SIDE,3900740.16,-99600,4999544.88", "SIDE,3900741.6,-99600,4999543.8")
+  message = "SIDE has the longest residual, but the fit can't do without it, "
+    + "so look into its coordinates, or add stations near it"
+  with_tool(() => {
+    expect fit_rows(corridor_source + side_source, corridor_target + side_target, "--reject")
+      == CommandResult { ..refused(1, message), stdout: all_matched(9) }
+    expect scenarios.read_file("new") is none
+  })
+}
+
+test "a blunder on the line is still rejected, beside a station that the fit can't do without"
+    with scenarios {
+  target = corridor_target.replace("L3,3900100,-99750,5000025", "L3,3900100.3,-99750,5000025.4")
+    + "SIDE,3900740,-99600,4999545"
+  tables = """
+    id        dx      dy      dz  length
+    L1    0.0000  0.0000  0.0000  0.0000
+    L2    0.0000  0.0000  0.0000  0.0000
+    L4    0.0000  0.0000  0.0000  0.0000
+    L5    0.0000  0.0000  0.0000  0.0000
+    L6    0.0000  0.0000  0.0000  0.0000
+    L7    0.0000  0.0000  0.0000  0.0000
+    L8    0.0000  0.0000  0.0000  0.0000
+    SIDE  0.0000  0.0000  0.0000  0.0000
+
+    RMS residual: 0.0000 m
+    Outliers past 0.0500 m: 0
+
+    Rejected stations: 1
+    id      dx      dy      dz  length
+    L3  0.3000  0.0000  0.4000  0.5000  OUTLIER
+
+    """
+  with_tool(() => {
+    expect fit_rows(corridor_source + side_source, target, "--reject")
+      == CommandResult { stdout: all_matched(9) + plain_shift_report.cut_text("id   ").0 + tables }
+    expect written_record() == parameter_file.decode(plain_shift_file)
+  })
+}
+
+test "with too few stations for any rejection, there are just too many outliers" with scenarios {
+  source = line_rows([1, 4, 8], 3_900_000, -100_000, 5_000_000) + "SIDE,3900080,-99550,4999940"
+  target = line_rows([1, 4, 8], 3_900_100, -100_050, 5_000_025) + "SIDE,3900181.6,-99600,4999963.8"
+  with_tool(() => {
+    expect fit_rows(source, target, "--reject") == too_many_outliers(4)
+    expect scenarios.read_file("new") is none
+  })
+}
+
 const example_residuals = """
   id,use,dx,dy,dz,length,outlier
   BEACON,fit,-0.0015,-0.0111,0.0023,0.0114,no
