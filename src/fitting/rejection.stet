@@ -35,6 +35,13 @@ internal fn fit_without_outliers(
     result.rejected.is_empty() or (left >= 4 and 2 * left > pairs.size)
   }
 
+  // No station was rejected while the longest residual was one's that the fit can't do without.
+  claim if succeeds {
+    every count in 0..result.rejected.size {
+      can_spare_the_worst(without(pairs, result.rejected[..count]), convention, threshold)
+    }
+  }
+
   // A first fit that's refused, or that flags nothing, stands.
   claim if fit(pairs, convention, threshold) fails refusal { fails refusal }
   claim if fit(pairs, convention, threshold) returns first
@@ -84,6 +91,19 @@ fn next_to_reject(pairs: [Pair], fitted: Fit) -> Size? {
     trial => (trial.rms, -fitted.residuals[trial.at].length, pairs[trial.at].id[..])
   )
   best.at
+}
+
+// Whether the fit could do without any one of the stations that have its longest residual.
+spec fn can_spare_the_worst(pairs: [Pair], convention: Convention, threshold: Distance) -> Bool {
+  fit(pairs, convention, threshold) returns found and every at in 0..pairs.size {
+    if is_longest(found, at) { fit(pairs.without(at), convention, threshold) returns _ }
+  }
+}
+
+spec fn is_longest(found: Fit, at: Int) -> Bool {
+  0 <= at < found.residuals.size and every row in found.residuals {
+    row.length <= found.residuals[at].length
+  }
 }
 
 internal spec fn without(pairs: [Pair], rejected: [Pair]) -> [Pair] {
