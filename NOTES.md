@@ -17,6 +17,7 @@
 11. In a successful fit's report, every id that's in both files is in exactly one table.
 12. The saved residuals have exactly the stations, numbers and flags of the report's tables.
 13. When a fit succeeds, its report and its parameter file are the same with or without `--residuals`.
+14. `--reject` never rejects a station while the longest residual belongs to one that the fit can't do without.
 
 ## Other rules
 - Ids are compared exactly, apart from the spaces around them, so `a` isn't `A` and `01` isn't `1`.
@@ -34,7 +35,7 @@
 - The id after `--check` is the next argument, even if it starts with a dash. The spaces around it are ignored, as they are in a file. Of several bad ids, only one is named.
 - A refusal for too few stations or for one line says that check stations weren't counted, if there are any.
 - If a check or rejected station's residual is too long to print, which is beyond about 9 × 10¹⁴ m, the run is refused with exit code 1. The owner has settled that.
-- A trial of `--reject` doesn't count if it would be refused for any reason, including a scale or shift that a record can't hold.
+- The fit can't do without a station if its trial would be refused for any reason, including a scale or shift that a record can't hold.
 - A rejected station is marked `OUTLIER` by its residual from the final fit, so it may have no mark. It still doesn't come back.
 - In each table of residuals, an id that's wider than 40 columns pushes its own numbers to the right, and doesn't widen the other rows.
 - The two stations at the ends of a line are found by going from the station that's farthest from the earth's centre to the one that's farthest from it, and on to the one that's farthest from that. A tie is settled by the coordinates. Distances are worked out in floating point, so a station that's exactly at the limit may count as on the line or off it.

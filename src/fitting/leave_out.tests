@@ -65,16 +65,18 @@ fn model(first: [Pair], convention: Convention, threshold: Distance) -> (Fit, Li
     if current.residuals.all(row => row.length <= threshold) { return (current, rejected) }
 
     var ranked = List<(Distance, Distance, List<u8>)>()
-    for row in current.residuals {
+    for row in current.residuals.sorted_by(row => copy row.id.bytes) {
       others = first.filter(pair => pair.id != row.id and not rejected.has(pair.id))
-      trial = fit(others, convention, threshold) catch _ { continue }
-      if others.size >= 4 and others.size * 2 > first.size {
-        ranked.push((trial.rms, -row.length, copy row.id.bytes))
+      if others.size < 4 or others.size * 2 <= first.size { fail Refusal.too_many_outliers }
+      trial = fit(others, convention, threshold) catch _ {
+        if current.residuals.any(other => other.length > row.length) { continue }
+        fail Refusal.worst_is_needed(row.id)
       }
+
+      ranked.push((trial.rms, -row.length, copy row.id.bytes))
     }
 
     ranked.sort()
-    if ranked.is_empty() { fail Refusal.too_many_outliers }
     rejected.push(ranked[0].2.utf8_lossy())
   }
 }
@@ -83,11 +85,7 @@ fn ids_of(table: Fit?) -> List<Text> {
   if table is some(found) { found.residuals.map(row => row.id) } else { [] }
 }
 
-test "rejection agrees with a plain model" (
-  network: Network,
-  convention: Convention,
-  threshold_steps: u8,
-) {
+fn expect_as_modelled(network: [Drawn], convention: Convention, threshold_steps: u8) {
   // The ids sort in another order than the stations are listed in.
   pairs = List.filled_by(network.size, i => network[i].pair("S{i * 5 % 12}"))
   checks = List
@@ -108,4 +106,21 @@ test "rejection agrees with a plain model" (
   outcome = fit_the_rest(pairs, plan, convention, threshold)
   expect outcome.fitted == fitted
   expect (ids_of(outcome.rejected), ids_of(outcome.checks)) == (rejected, checks)
+}
+
+test "rejection agrees with a plain model" (
+  network: Network,
+  convention: Convention,
+  threshold_steps: u8,
+) {
+  expect_as_modelled(network, convention, threshold_steps)
+}
+
+test "rejection agrees with the model when all but one station are on a line" (
+  line: [Drawn; 8],
+  side: Drawn,
+  threshold_steps: u8,
+) {
+  network = line.map(station => Drawn { ..station, north: 0 }) + [Drawn { ..side, north: 1 }]
+  expect_as_modelled(network, :position_vector, threshold_steps)
 }

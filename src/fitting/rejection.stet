@@ -35,7 +35,7 @@ internal fn fit_without_outliers(
     result.rejected.is_empty() or (left >= 4 and 2 * left > pairs.size)
   }
 
-  // No station was rejected while the longest residual was one's that the fit can't do without.
+  // Nothing was rejected while a station that the fit can't do without had the longest residual.
   claim if succeeds {
     every count in 0..result.rejected.size {
       can_spare_the_worst(without(pairs, result.rejected[..count]), convention, threshold)
@@ -57,6 +57,9 @@ internal fn fit_without_outliers(
     invariant identical(kept[..], without(pairs, rejected))
     invariant is_permutation(kept + rejected, pairs)
     invariant rejected.is_empty() or (kept.size >= 4 and 2 * kept.size > pairs.size)
+    invariant every count in 0..rejected.size {
+      can_spare_the_worst(without(pairs, rejected[..count]), convention, threshold)
+    }
 
     fitted = fit(kept, convention, threshold)
     if not fitted.residuals.any(residual => residual.is_outlier) {
@@ -64,7 +67,8 @@ internal fn fit_without_outliers(
     }
 
     if not is_enough(kept.size - 1, pairs.size) { fail Refusal.too_many_outliers }
-    at = next_to_reject(kept, fitted) else fail Refusal.too_many_outliers
+    at = next_to_reject(kept, fitted)
+    prove can_spare_the_worst(kept, convention, threshold)
     proof reject_one(pairs, rejected, at)
     rejected.push(kept.remove(at))
   }
@@ -77,33 +81,52 @@ fn is_enough(left: Int, in_first_fit: Size) -> Bool {
 // The fit without the station at this position.
 data Trial { at: Size, rms: Distance }
 
-// Returns none if every trial would be refused. A blunder drags the fit towards itself, so the
-// longest residual may be a good station's, and only breaks a tie.
-fn next_to_reject(pairs: [Pair], fitted: Fit) -> Size? {
-  claim if result is some(at) { at < pairs.size }
+// A blunder drags the fit towards itself, so the longest residual may be a good station's, and only
+// breaks a tie. But if that station can't be rejected, others would go until the fit suited it.
+fn next_to_reject(pairs: [Pair], fitted: Fit) -> Size {
+  proved require fitted.residuals.size == pairs.size
 
-  var trials = List<Trial>()
-  for at in 0..pairs.size {
-    if trial_rms(pairs[..at] + pairs[at + 1..]) is some(rms) { trials.push(Trial { at, rms }) }
+  claim if succeeds { result < pairs.size }
+  claim succeeds == every at in 0..pairs.size {
+    if is_longest(fitted, at) { trial_rms(pairs.without(at)) is not none }
   }
 
-  best = try trials.min_by(
+  longest = fitted.residuals.map(residual => residual.length).max()
+  prove every at in 0..pairs.size {
+    is_longest(fitted, at) == (fitted.residuals[at].length == longest)
+  }
+
+  var trials = List<Trial>(), needed_ids = List<Text>()
+  for at in 0..pairs.size {
+    invariant needed_ids.is_empty() == every done in 0..at {
+      if fitted.residuals[done].length == longest { trial_rms(pairs.without(done)) is not none }
+    }
+
+    prove identical(pairs.without(at), (pairs[..at] + pairs[at + 1..])[..])
+    if trial_rms(pairs[..at] + pairs[at + 1..]) is some(rms) {
+      trials.push(Trial { at, rms })
+    } else if fitted.residuals[at].length == longest {
+      needed_ids.push(pairs[at].id)
+    }
+  }
+
+  if needed_ids.min() is some(id) { fail Refusal.worst_is_needed(id) }
+  best = trials.min_by(
     trial => (trial.rms, -fitted.residuals[trial.at].length, pairs[trial.at].id[..])
-  )
+  ) else panic("the station with the longest residual has a trial")
   best.at
 }
 
 // Whether the fit could do without any one of the stations that have its longest residual.
 spec fn can_spare_the_worst(pairs: [Pair], convention: Convention, threshold: Distance) -> Bool {
   fit(pairs, convention, threshold) returns found and every at in 0..pairs.size {
-    if is_longest(found, at) { fit(pairs.without(at), convention, threshold) returns _ }
+    if is_longest(found, at) { trial_rms(pairs.without(at)) is not none }
   }
 }
 
 spec fn is_longest(found: Fit, at: Int) -> Bool {
-  0 <= at < found.residuals.size and every row in found.residuals {
-    row.length <= found.residuals[at].length
-  }
+  0 <= at < found.residuals.size
+    and every row in found.residuals { row.length <= found.residuals[at].length }
 }
 
 internal spec fn without(pairs: [Pair], rejected: [Pair]) -> [Pair] {

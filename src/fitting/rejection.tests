@@ -50,7 +50,28 @@ test "a tie in the printed RMS goes to the longer residual, whichever RMS is rea
 test "a station isn't rejected if the rest would be on one line" {
   var pairs = List.filled_by(5, i => station("L{i}", 0.0, 1000.0 * F64(i)))
   pairs.push(station("off", 2000.0, 2000.0, vec3(0.8, 0.0, -0.6)))
-  expect rejected_ids(pairs) fails :too_many_outliers
+  expect rejected_ids(pairs) fails :worst_is_needed("off")
+}
+
+// P alone is off the sources' line, and Q alone is off the targets'. They mirror each other.
+fn needed_twins(p: Str, q: Str) -> List<Pair> {
+  List.filled_by(5, i => station("L{i}", 0.0, 20.0 * F64(i - 2)))
+    + [station(p, 0.5, 0.0, vec3(-0.4, 0.0, 0.3)), station(q, 0.0, 0.0, vec3(0.4, 0.0, -0.3))]
+}
+
+test "of several longest residuals that the fit can't do without, the first by bytes is named" {
+  (first, second) = each(("P", "Q"), ("Z", "a"), ("10", "9"), ("z", "Å"))
+  pairs = each(needed_twins(first, second), needed_twins(second, first))
+  residuals = fit(pairs, :position_vector, 0.05).residuals
+  expect residuals[5].length == residuals[6].length
+  expect rejected_ids(pairs) fails :worst_is_needed(first)
+}
+
+test "a station that the fit can't do without is noticed after other rejections too" {
+  var pairs = List.filled_by(8, i => station("L{i}", 0.0, 100.0 * F64(i)))
+  pairs.push(station("side", 800.0, 350.0, vec3(0.16, 0.0, -0.12)))
+  pairs.push(station("wild", 800.0, 0.0, vec3(0.0, 50.0, 0.0)))
+  expect rejected_ids(pairs) fails :worst_is_needed("side")
 }
 
 test "a rejection leaves at least four stations, and more than half" {

@@ -66,10 +66,10 @@ fn of_fit(fitted: Fit, threshold: Distance) -> Text {
 
 pub fn of_refusal(refusal: Refusal, has_checks: Bool) -> Text {
   if has_checks and refusal.is_about_layout() {
-    return "{refusal.message} (check stations weren't counted)"
+    return "{refusal.message()} (check stations weren't counted)"
   }
 
-  refusal.message
+  refusal.message()
 }
 
 // Returns none unless other software may get coordinates that differ by a millimetre or more.
