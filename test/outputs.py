@@ -3,6 +3,7 @@
 
 It runs the built program, $PROGRAM, since the simulated machine has no pipes or redirections.
 """
+import itertools
 import os
 import subprocess
 from pathlib import Path
@@ -25,7 +26,7 @@ def give_way():
     os.sched_setscheduler(0, os.SCHED_IDLE, os.sched_param(0))
 
 
-def through_pipes(residuals, out, pipes, stations="few.csv"):
+def through_pipes(residuals, out, pipes, stations):
     """Returns what `cat` gets. It leaves each pipe as soon as that has no writer."""
     with open("got", "wb") as got, subprocess.Popen(["cat", *pipes], stdout=got) as reader:
         try:
@@ -39,8 +40,19 @@ def through_pipes(residuals, out, pipes, stations="few.csv"):
 def check_pipes():
     os.sched_setaffinity(0, [min(os.sched_getaffinity(0))])
     os.mkfifo("pipe")
-    for _ in range(10):
-        assert through_pipes("pipe", "pipe", ["pipe"]) == RESIDUALS + PARAMETERS
+    os.mkfifo("other_pipe")
+    os.link("pipe", "pipe_twin")
+    os.symlink("pipe", "pipe_link")
+    names = ["pipe", os.path.abspath("pipe"), "pipe_twin", "pipe_link"]
+    for residuals, out in itertools.product(names, names):
+        assert through_pipes(residuals, out, ["pipe"], "few.csv") == RESIDUALS + PARAMETERS
+
+    # These residuals are more than a pipe can hold.
+    rows = (f"{'S' * 200}{i},{i % 100},{i % 37},0\n" for i in range(500))
+    Path("many.csv").write_text("id,x,y,z\n" + "".join(rows))
+    _, residuals, parameters = outputs_of("many.csv")
+    for out, pipes in ("pipe_link", ["pipe"]), ("other_pipe", ["pipe", "other_pipe"]):
+        assert through_pipes("pipe", out, pipes, "many.csv") == residuals + parameters
 
 
 Path("few.csv").write_text("id,x,y,z\nA,9,0,0\nB,0,9,0\nC,0,0,9\n")
