@@ -18,6 +18,7 @@
 12. The saved residuals have exactly the stations, numbers and flags of the report's tables.
 13. When a fit succeeds, its report and its parameter file are the same with or without `--residuals`.
 14. `--reject` never rejects a station while the longest residual belongs to one that the fit can't do without.
+15. When `fit` exits with 0, its report, residuals and parameters have each arrived whole, and none has replaced another.
 
 ## Other rules
 - Ids are compared exactly, apart from the spaces around them, so `a` isn't `A` and `01` isn't `1`.
@@ -43,6 +44,6 @@
 - A refused fit still lists the unmatched ids.
 - If the report can't be printed in full, as when `| head` cuts off a long one, neither the residuals nor the parameter file is written. Any command whose printing is cut off says so, and exits with 3, even with `--help` or `--out /dev/stdout`.
 - `--residuals` can't name an input, under any path or link, because of rule 7. That's exit code 2, as it is for `--out`.
-- `--residuals` and `--out` may both name standard output, or one pipe or device, which gets the residuals and then the parameters.
+- `--residuals` and `--out` may both name standard output, or one pipe or device under any names, which gets the residuals and then the parameters. A pipe is only opened once, so its reader gets both.
 - If the parameter file can't be written, the new residuals stay saved.
 - `--out` replaces an existing file. An option that's given twice is refused, apart from `--check` with different ids.

@@ -6,7 +6,7 @@ import ./datum/parameters { Convention, Parameters }
 import ./datum/stations { Stations }
 import ./datum/transform { Transform }
 import ./fitting/fit { Distance }
-import ./fitting/leave_out { Plan }
+import ./fitting/leave_out { Outcome, Plan }
 import ./fitting/matching { Pair, match_by_id }
 import ./formats/coordinate_file
 import ./formats/parameter_file
@@ -145,24 +145,41 @@ fn is_standard_output(file: cli.File) -> Bool {
 
 const clash_message = "--out and --residuals name the same file, so it can't write both"
 
-// Whether saving the parameter file would replace the residuals.
-fn outputs_clash(residuals: cli.File?, out: cli.File) -> Bool {
-  file = residuals else return false
-  if is_standard_output(file) and is_standard_output(out) { return false }
-  is_one_regular_file(file.path(), out.path()) catch e {
+// What two names for outputs have in common.
+type Overlap =
+  | apart
+  | one_stream  // each write comes after the last
+  | one_file    // a save replaces what's there
+
+// Unlike `io.is_same_file`, this also knows a file that's yet to be made.
+fn overlap(first: Path, second: Path) -> Overlap {
+  claim if fails { fails Failure.write_failed(_) }
+
+  {
+    match (io.stat(first), io.stat(second)) {
+      (some(found), some(other)) if found.is_same_file(other) => {
+        if found.kind is :file { :one_file } else { :one_stream }
+      }
+      (none, none) if io.is_within(first, second) and io.is_within(second, first) => :one_file
+      else => :apart
+    }
+  } catch e {
     // No file can be at such a path, which its own write will report.
-    if e.reason is :not_folder { return false }
+    if e.reason is :not_folder { return :apart }
     fail write_failure(e)
   }
 }
 
-// Unlike `io.is_same_file`, this also knows a file that's yet to be made.
-fn is_one_regular_file(first: Path, second: Path) -> Bool {
-  match (io.stat(first), io.stat(second)) {
-    (some(found), some(other)) => found.kind is :file and found.is_same_file(other)
-    (none, none) => io.is_within(first, second) and io.is_within(second, first)
-    else => false
-  }
+// Whether saving the parameter file would replace the residuals.
+fn outputs_clash(residuals: cli.File?, out: cli.File) -> Bool {
+  file = residuals else return false
+  if is_standard_output(file) and is_standard_output(out) { return false }
+  overlap(file.path(), out.path()) is :one_file
+}
+
+// Whether both go to one stream that has to be opened, such as a named pipe.
+fn share_a_stream(residuals: cli.File, out: cli.File) -> Bool {
+  not is_standard_output(residuals) and overlap(residuals.path(), out.path()) is :one_stream
 }
 
 // Replaces the file all at once, or prints the text if there's no file.
@@ -192,6 +209,17 @@ fn warn_of_large_rotation(record: Parameters) {
   io.print_error("datumfit: warning: {warning}")
 }
 
+fn both_outputs(outcome: Outcome) -> Text {
+  claim result.bytes
+    == residual_file.encode(outcome).bytes + parameter_file.encode(outcome.fitted.record).bytes
+
+  residual_file.encode(outcome) + parameter_file.encode(outcome.fitted.record)
+}
+
+spec fn have_one_stream(options: FitOptions) -> Bool {
+  options.residuals is some(file) and share_a_stream(file, options.out) returned true
+}
+
 spec fn was_read(file: cli.File, positions: Stations) -> Bool {
   any read_stations(from) returned found { from == file and identical(found, positions) }
 }
@@ -216,11 +244,12 @@ fn run_fit(source_file: cli.File, target_file: cli.File, options: FitOptions) {
   }
 
   // No file is written until that fit's report has been printed. Then --residuals gets its
-  // residuals, and once they're saved, --out gets its record.
+  // residuals, and once they're saved, --out gets its record. A stream that they share gets both.
   claim before write(text, out) {
     out is none or any leave_out.fit_the_rest(_, plan) returned found {
       write(report.of_outcome(found, plan.rejects, options.threshold), none) returned _
         and ((out == options.residuals and text == residual_file.encode(found))
+          or (out == options.residuals and text == both_outputs(found) and have_one_stream(options))
           or (out == options.out
             and text == parameter_file.encode(found.fitted.record)
             and (options.residuals is none
@@ -240,9 +269,10 @@ fn run_fit(source_file: cli.File, target_file: cli.File, options: FitOptions) {
   // A fit that succeeds has written its record, and its residuals if they were asked for.
   claim if succeeds {
     any leave_out.fit_the_rest returned found {
-      write(parameter_file.encode(found.fitted.record), some(options.out)) returned _
-        and (options.residuals is none
-          or write(residual_file.encode(found), options.residuals) returned _)
+      (have_one_stream(options) and write(both_outputs(found), options.residuals) returned _)
+        or (write(parameter_file.encode(found.fitted.record), some(options.out)) returned _
+          and (options.residuals is none
+            or write(residual_file.encode(found), options.residuals) returned _))
     }
   }
 
@@ -266,6 +296,14 @@ fn run_fit(source_file: cli.File, target_file: cli.File, options: FitOptions) {
   }
 
   write(report.of_outcome(outcome, plan.rejects, options.threshold), none)
+
+  // A pipe's reader may leave as soon as it's closed, so one write has to carry both.
+  if options.residuals is some(file) and share_a_stream(file, options.out) {
+    warn_of_large_rotation(outcome.fitted.record)
+    write(both_outputs(outcome), file)
+    return
+  }
+
   if options.residuals is some(file) { write(residual_file.encode(outcome), file) }
   warn_of_large_rotation(outcome.fitted.record)
 
