@@ -106,8 +106,24 @@ expect_exit 0 fit_few --out few.json --residuals few_residuals.csv
 cat out few_residuals.csv few.json > expected
 expect_exit 0 fit_few --out /dev/stdout --residuals /dev/fd/1
 cmp expected out
+ln -s /dev/stdout stdout_link
+for name in /proc/self/fd/1 /dev//stdout stdout_link; do
+  expect_exit 0 fit_few --out $name --residuals $name
+  cmp expected out
+done
 fit_few --out /dev/fd/5 --residuals new_residuals.csv 5>&1 > out | cmp few.json -
 fit_few --out new.json --residuals /dev/fd/5 5>&1 > out | cmp few_residuals.csv -
+
+# Both may go to standard output under another name when it's a pipe, too.
+printf 'id,x,y,z\nA,3900000,-100000,5000000\nB,3900000,-99700,5000000\n' > local.csv
+printf 'C,3900240,-100000,4999820\nD,3900240,-99700,4999820\n' >> local.csv
+printf 'id,x,y,z\nA,3900100,-100050,5000025\nB,3900100,-99750,5000025\n' > national.csv
+printf 'C,3900340,-100050,4999845\nD,3900340,-99750,4999845\n' >> national.csv
+fit_site() { "$PROGRAM" fit local.csv national.csv --convention position-vector "$@"; }
+expect_exit 0 fit_site --out site.json --residuals site.csv
+expect_text site.json '"ty_m": -50.000000'
+cat out site.csv site.json > expected
+{ fit_site --out /proc/self/fd/1 --residuals /proc/self/fd/1 || echo failed; } | cmp expected -
 
 for command in '' fit apply convert; do
   expect_lost_output_reported $command --help
