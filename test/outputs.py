@@ -8,6 +8,8 @@ import os
 import subprocess
 from pathlib import Path
 
+EARLIER = b"from an earlier job\n"
+
 
 def fit(residuals, out, stations="few.csv", stdout=subprocess.PIPE, **options):
     files = (stations, stations, "--residuals", residuals, "--out", out)
@@ -19,6 +21,38 @@ def outputs_of(stations):
     """Returns the report, the residuals and the parameters, from a run that keeps them apart."""
     report = fit("plain.csv", "plain.json", stations).stdout
     return report, Path("plain.csv").read_bytes(), Path("plain.json").read_bytes()
+
+
+def redirected(residuals, out, mode, errors):
+    """Runs with standard output in job.txt, which is opened in this mode. Standard error is
+    "joined" to it as by 2>&1, or else opens the file that's named. Returns the exit code."""
+    for path in "job.txt", "errors.txt":
+        Path(path).write_bytes(EARLIER)
+    with open("job.txt", mode) as job, job if errors == "joined" else open(errors, mode) as stderr:
+        return fit(residuals, out, stdout=job, stderr=stderr).returncode
+
+
+def check_streams():
+    os.mkdir("links")
+    os.symlink("/dev/stdout", "stdout_link")
+    os.symlink("../stdout_link", "links/stdout")
+    os.symlink("/proc/self/fd", "descriptors")
+    os.symlink("/dev/stderr", "stderr_link")
+    stdout_names = [
+        *("/dev/stdout", "/dev//stdout", "/dev/../dev/stdout", os.path.relpath("/dev/stdout")),
+        *("/dev/fd/1", "/proc/self/fd/1", "/proc/thread-self/fd/1"),
+        *("stdout_link", "links/stdout", "descriptors/1"),
+    ]
+    names = stdout_names + ["/dev/stderr", "/dev/fd/2", "stderr_link"]
+    for case in itertools.product(names, names, "wa", ["joined", "job.txt", "errors.txt"]):
+        residuals, out, mode, errors = case
+        start = EARLIER if mode == "a" else b""
+        expected = {"job.txt": start + REPORT, "errors.txt": start}
+        for name, text in (residuals, RESIDUALS), (out, PARAMETERS):
+            expected["job.txt" if name in stdout_names or errors == "joined" else errors] += text
+        assert redirected(*case) == 0, case
+        for path in {"job.txt", errors} - {"joined"}:
+            assert Path(path).read_bytes() == expected[path], case
 
 
 def give_way():
@@ -57,4 +91,5 @@ def check_pipes():
 
 Path("few.csv").write_text("id,x,y,z\nA,9,0,0\nB,0,9,0\nC,0,0,9\n")
 REPORT, RESIDUALS, PARAMETERS = outputs_of("few.csv")
+check_streams()
 check_pipes()
