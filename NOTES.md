@@ -44,6 +44,7 @@
 - A refused fit still lists the unmatched ids.
 - If the report can't be printed in full, as when `| head` cuts off a long one, neither the residuals nor the parameter file is written. Any command whose printing is cut off says so, and exits with 3, even with `--help` or `--out /dev/stdout`.
 - `--residuals` can't name an input, under any path or link, because of rule 7. That's exit code 2, as it is for `--out`.
-- `--residuals` and `--out` may both name standard output, or one pipe or device under any names, which gets the residuals and then the parameters. A pipe is only opened once, so its reader gets both.
+- `--residuals` and `--out` may both name one stream, pipe or device, under any names. It gets the residuals and then the parameters. A pipe is only opened once, so its reader gets both.
+- A name for a stream is one for an open descriptor, such as `/dev/stdout`, `/dev/stderr`, `/proc/self/fd/1` or a link to one. If that stream leads to the same place as standard output, `fit` prints the output after the report.
 - If the parameter file can't be written, the new residuals stay saved.
 - `--out` replaces an existing file. An option that's given twice is refused, apart from `--check` with different ids.

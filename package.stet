@@ -7,6 +7,8 @@ folder src/formats trusted
 
 // All that this program may access. If its code needs more, stet check says what to add.
 limits src/main.stet
-  may read args
+  // A link that's named as an output may lead anywhere, and is followed one step at a time. By the
+  // claims in src/main.stet, the only contents that are read are those of the arguments.
+  may read anything
   may edit $--out, $--residuals
   only src/main may use files

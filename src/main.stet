@@ -1,5 +1,6 @@
 // The command line, and all reading and writing of files.
 import cli
+import file_details
 import io
 import system
 import ./datum/parameters { Convention, Parameters }
@@ -69,8 +70,20 @@ claim before io.save_or_print(out, _) {
 claim before io.read(_, _) { io.save_or_print never called }
 
 // The only way to write is the one that replaces a file all at once.
-claim never uses files except [io.read, io.stat, io.is_same_file, io.is_within, io.save_or_print]
+claim never uses files except [
+  io.read,
+  io.stat,
+  io.stat_no_follow,
+  io.is_same_file,
+  io.is_within,
+  file_details.link_target,
+  io.save_or_print,
+]
+
 claim never uses io.save_or_print except [write]
+
+// A link may be followed anywhere, but only a file that the command line names is ever read.
+claim never uses io.read except [read_file]
 
 fn read_file(file: cli.File) -> List<u8> {
   claim if succeeds {
@@ -145,6 +158,34 @@ fn is_standard_output(file: cli.File) -> Bool {
 
 const clash_message = "--out and --residuals name the same file, so it can't write both"
 
+// Linux follows no more links than this in one path.
+const max_links = 40
+
+// Whether the path stands for a stream that's already open, as /dev/stderr does. Such a path leads
+// through a link in /proc, which is all that tells it from a name for the file behind the stream.
+fn is_descriptor(start: Path) -> Bool {
+  descriptors = io.stat("/proc/self/fd") else return false
+  var path = start
+  for _ in 0..max_links {
+    link = io.stat_no_follow(path) else return false
+    if link.kind is not :link { return false }
+    if link.device == descriptors.device { return true }
+    path = follow_link(path)
+  }
+
+  false
+}
+
+// Goes just one step, even if that's to another link.
+fn follow_link(link: Path) -> Path {
+  var target = system.decode_file_name(file_details.link_target(link))
+  if not target.starts_with("/") and link.display().cut_last('/') is (folder, some(_)) {
+    target = "{folder}/{target}"
+  }
+
+  system.any_path(target)
+}
+
 // What two names for outputs have in common.
 type Overlap =
   | apart
@@ -158,7 +199,8 @@ fn overlap(first: Path, second: Path) -> Overlap {
   {
     match (io.stat(first), io.stat(second)) {
       (some(found), some(other)) if found.is_same_file(other) => {
-        if found.kind is :file { :one_file } else { :one_stream }
+        is_stream = found.kind is not :file or (is_descriptor(first) and is_descriptor(second))
+        if is_stream { :one_stream } else { :one_file }
       }
       (none, none) if io.is_within(first, second) and io.is_within(second, first) => :one_file
       else => :apart
@@ -172,14 +214,21 @@ fn overlap(first: Path, second: Path) -> Overlap {
 
 // Whether saving the parameter file would replace the residuals.
 fn outputs_clash(residuals: cli.File?, out: cli.File) -> Bool {
+  claim if fails { fails Failure.write_failed(_) }
+
   file = residuals else return false
   if is_standard_output(file) and is_standard_output(out) { return false }
   overlap(file.path(), out.path()) is :one_file
 }
 
+// Whether one of fit's outputs joins the report, whatever name it has for standard output.
+fn is_printed(file: cli.File) -> Bool {
+  is_standard_output(file) or overlap(file.path(), "/dev/stdout") is :one_stream
+}
+
 // Whether both go to one stream that has to be opened, such as a named pipe.
 fn share_a_stream(residuals: cli.File, out: cli.File) -> Bool {
-  not is_standard_output(residuals) and overlap(residuals.path(), out.path()) is :one_stream
+  not is_printed(residuals) and overlap(residuals.path(), out.path()) is :one_stream
 }
 
 // Replaces the file all at once, or prints the text if there's no file.
@@ -191,6 +240,7 @@ fn write(text: Str, out: cli.File?) {
   }
 
   claim if succeeds { io.save_or_print returned _ or io.write_stdout returned _ }
+  claim if fails { fails Failure.write_failed(_) }
 
   // `save_or_print` can print too, but a closed pipe would then end the run without a message.
   {
@@ -202,6 +252,25 @@ fn write(text: Str, out: cli.File?) {
   } catch e {
     fail write_failure(e)
   }
+}
+
+fn print(text: Str) {
+  claim before write(given, out) { given == text and out is none }
+  claim if succeeds { write returned _ }
+
+  write(text, none)
+}
+
+// Writes one of fit's outputs. If its stream leads to the report's file, it's printed, since after
+// `> job 2> job` the other stream would start from the top.
+fn save(text: Str, file: cli.File) {
+  claim before write(given, out) {
+    given == text and (out == file or (out is none and is_printed(file) returned true))
+  }
+
+  claim if succeeds { write returned _ }
+
+  write(text, if is_printed(file) { none } else { file })
 }
 
 fn warn_of_large_rotation(record: Parameters) {
@@ -216,8 +285,56 @@ fn both_outputs(outcome: Outcome) -> Text {
   residual_file.encode(outcome) + parameter_file.encode(outcome.fitted.record)
 }
 
-spec fn have_one_stream(options: FitOptions) -> Bool {
-  options.residuals is some(file) and share_a_stream(file, options.out) returned true
+fn save_outputs(outcome: Outcome, options: FitOptions) {
+  // --residuals gets the residuals, and once they're saved, --out gets the record. A stream that
+  // they share gets both.
+  claim before save(text, file) {
+    (file == options.residuals and text == residual_file.encode(outcome))
+      or (file == options.out
+        and text == parameter_file.encode(outcome.fitted.record)
+        and has_saved_residuals(outcome, options))
+      or (file == options.residuals
+        and text == both_outputs(outcome)
+        and share_a_stream(file, options.out) returned true)
+  }
+
+  // If it succeeds, it has written the record, and the residuals if they were asked for.
+  claim if succeeds {
+    (save(parameter_file.encode(outcome.fitted.record), options.out) returned _
+        and has_saved_residuals(outcome, options))
+      or (options.residuals is some(file) and save(both_outputs(outcome), file) returned _)
+  }
+
+  claim if fails { fails Failure.write_failed(_) }
+  claim never uses write except [save]
+
+  // A pipe's reader may leave as soon as it's closed, so one write has to carry both.
+  if options.residuals is some(file) and share_a_stream(file, options.out) {
+    warn_of_large_rotation(outcome.fitted.record)
+    save(both_outputs(outcome), file)
+    return
+  }
+
+  if options.residuals is some(file) { save(residual_file.encode(outcome), file) }
+  warn_of_large_rotation(outcome.fitted.record)
+
+  // Some names only turn out to be one file once it exists, such as a link to a new file.
+  if outputs_clash(options.residuals, options.out) { fail Failure.write_failed(clash_message) }
+  save(parameter_file.encode(outcome.fitted.record), options.out)
+}
+
+spec fn has_saved_residuals(outcome: Outcome, options: FitOptions) -> Bool {
+  options.residuals is not some(file) or save(residual_file.encode(outcome), file) returned _
+}
+
+// The inputs get the blame exactly if one couldn't be read or would have been overwritten, if
+// --check or --reject was misused, or if the outputs were found to clash before the fit.
+spec fn is_input_at_fault() -> Bool {
+  read_stations failed _
+    or read_parameters failed _
+    or read_plan failed _
+    or io.is_same_file returned true
+    or (outputs_clash returned true and leave_out.fit_the_rest never called)
 }
 
 spec fn was_read(file: cli.File, positions: Stations) -> Bool {
@@ -239,45 +356,30 @@ fn run_fit(source_file: cli.File, target_file: cli.File, options: FitOptions) {
         given == options and identical(shared, pairs[..]) and identical(wanted, plan)
       }
       and any match_by_id(_, _) returned matching {
-        identical(pairs, matching.pairs) and write(report.of_matching(matching), none) returned _
+        identical(pairs, matching.pairs) and print(report.of_matching(matching)) returned _
       }
   }
 
-  // No file is written until that fit's report has been printed. Then --residuals gets its
-  // residuals, and once they're saved, --out gets its record. A stream that they share gets both.
-  claim before write(text, out) {
-    out is none or any leave_out.fit_the_rest(_, plan) returned found {
-      write(report.of_outcome(found, plan.rejects, options.threshold), none) returned _
-        and ((out == options.residuals and text == residual_file.encode(found))
-          or (out == options.residuals and text == both_outputs(found) and have_one_stream(options))
-          or (out == options.out
-            and text == parameter_file.encode(found.fitted.record)
-            and (options.residuals is none
-              or write(residual_file.encode(found), options.residuals) returned _)))
+  // No file is written until that fit's report has been printed.
+  claim before save_outputs(saved, given) {
+    given == options and any leave_out.fit_the_rest(_, plan) returned found {
+      saved == found and print(report.of_outcome(found, plan.rejects, options.threshold)) returned _
     }
   }
 
-  // Apart from those two files, it writes nothing but the report, with --residuals or without.
-  claim before write(text, out) {
-    out is not none
-      or any match_by_id(_, _) returned matching { text == report.of_matching(matching) }
+  // Apart from that, it writes nothing but the report, with --residuals or without.
+  claim before print(text) {
+    any match_by_id(_, _) returned matching { text == report.of_matching(matching) }
       or any leave_out.fit_the_rest(_, plan) returned found {
         text == report.of_outcome(found, plan.rejects, options.threshold)
       }
   }
 
-  // A fit that succeeds has written its record, and its residuals if they were asked for.
-  claim if succeeds {
-    any leave_out.fit_the_rest returned found {
-      (have_one_stream(options) and write(both_outputs(found), options.residuals) returned _)
-        or (write(parameter_file.encode(found.fitted.record), some(options.out)) returned _
-          and (options.residuals is none
-            or write(residual_file.encode(found), options.residuals) returned _))
-    }
-  }
-
+  claim if succeeds { save_outputs returned _ }
+  claim (fails Failure.bad_input(_)) == is_input_at_fault()
   claim leave_out.fit_the_rest.calls.size <= 1
   claim never uses files except [files.read, write]
+  claim never uses write except [print, save_outputs]
 
   matched = match_by_id(read_stations(source_file), read_stations(target_file))
   plan = read_plan(options, matched.pairs)
@@ -288,28 +390,15 @@ fn run_fit(source_file: cli.File, target_file: cli.File, options: FitOptions) {
   if outputs_clash(options.residuals, options.out) { fail Failure.bad_input(clash_message) }
 
   // This comes before the fit, since mistyped ids are the likeliest reason for too few stations.
-  write(report.of_matching(matched), none)
+  print(report.of_matching(matched))
   outcome = leave_out.fit_the_rest(
     matched.pairs, plan, options.convention, options.threshold,
   ) catch refusal {
     fail Failure.refused(report.of_refusal(refusal, has_checks: not plan.checked.is_empty()))
   }
 
-  write(report.of_outcome(outcome, plan.rejects, options.threshold), none)
-
-  // A pipe's reader may leave as soon as it's closed, so one write has to carry both.
-  if options.residuals is some(file) and share_a_stream(file, options.out) {
-    warn_of_large_rotation(outcome.fitted.record)
-    write(both_outputs(outcome), file)
-    return
-  }
-
-  if options.residuals is some(file) { write(residual_file.encode(outcome), file) }
-  warn_of_large_rotation(outcome.fitted.record)
-
-  // Some names only turn out to be one file once it exists, such as a link to a new file.
-  if outputs_clash(options.residuals, options.out) { fail Failure.write_failed(clash_message) }
-  write(parameter_file.encode(outcome.fitted.record), options.out)
+  print(report.of_outcome(outcome, plan.rejects, options.threshold))
+  save_outputs(outcome, options)
 }
 
 fn run_apply(parameters_file: cli.File, stations_file: cli.File, options: ApplyOptions) {
@@ -361,15 +450,7 @@ fn run(command: Command) {
     run_fit returned _ or run_apply returned _ or run_convert returned _
   }
 
-  // The inputs get the blame exactly if one couldn't be read or would have been overwritten, if
-  // --check or --reject was misused, or if the outputs were found to clash before the fit.
-  claim (fails Failure.bad_input(_))
-    == (read_stations failed _
-      or read_parameters failed _
-      or read_plan failed _
-      or io.is_same_file returned true
-      or (outputs_clash returned true and leave_out.fit_the_rest never called))
-
+  claim (fails Failure.bad_input(_)) == is_input_at_fault()
   claim never uses write except [run_fit, run_apply, run_convert]
 
   match command {
@@ -408,7 +489,7 @@ fn main() -> u8 {
 
     // `cli` could print the help, but wouldn't exit with 3 if it was lost.
     help = e.help.map(line => "{help_line("{line}")}\n").join("")
-    write(help, none) catch failure { return report_failure(failure) }
+    print(help) catch failure { return report_failure(failure) }
     return 0
   }
 
