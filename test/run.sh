@@ -114,6 +114,23 @@ done
 fit_few --out /dev/fd/5 --residuals new_residuals.csv 5>&1 > out | cmp few.json -
 fit_few --out new.json --residuals /dev/fd/5 5>&1 > out | cmp few_residuals.csv -
 
+# Neither output replaces the file that the report is redirected to.
+onto_job() { "$@" >> job.txt; }
+echo 'an earlier job' | tee job.txt > earlier.txt
+expect_exit 2 onto_job fit_few --out job.json --residuals job.txt
+expect_text err '--residuals would replace the file that standard output goes to'
+cmp earlier.txt job.txt
+[ ! -e job.json ] || { echo "a parameter file was written for a bad command line"; exit 1; }
+expect_exit 2 fit_few --out out
+expect_text err '--out would replace the file that standard output goes to'
+cmp /dev/null out
+
+# apply and convert print nothing else, so they may.
+"$PROGRAM" convert pv.json --to coordinate-frame --out job.txt >> job.txt
+cmp cf.json job.txt
+"$PROGRAM" apply pv.json many.csv --out job.txt > job.txt
+cmp moved.csv job.txt
+
 # Both may go to standard output under another name when it's a pipe, too.
 printf 'id,x,y,z\nA,3900000,-100000,5000000\nB,3900000,-99700,5000000\n' > local.csv
 printf 'C,3900240,-100000,4999820\nD,3900240,-99700,4999820\n' >> local.csv
