@@ -11,8 +11,8 @@ from pathlib import Path
 EARLIER = b"from an earlier job\n"
 
 
-def fit(residuals, out, stations="few.csv", stdout=subprocess.PIPE, **options):
-    files = (stations, stations, "--residuals", residuals, "--out", out)
+def fit(residuals, out, source="few.csv", target=None, stdout=subprocess.PIPE, **options):
+    files = (source, target or source, "--residuals", residuals, "--out", out)
     command = [os.environ["PROGRAM"], "fit", *files, "--convention", "position-vector"]
     return subprocess.run(command, stdout=stdout, timeout=30, **options)
 
@@ -23,13 +23,13 @@ def outputs_of(stations):
     return report, Path("plain.csv").read_bytes(), Path("plain.json").read_bytes()
 
 
-def redirected(residuals, out, mode, errors):
+def redirected(residuals, out, mode, errors, target=None):
     """Runs with standard output in job.txt, which is opened in this mode. Standard error is
     "joined" to it as by 2>&1, or else opens the file that's named. Returns the exit code."""
     for path in "job.txt", "errors.txt":
         Path(path).write_bytes(EARLIER)
     with open("job.txt", mode) as job, job if errors == "joined" else open(errors, mode) as stderr:
-        return fit(residuals, out, stdout=job, stderr=stderr).returncode
+        return fit(residuals, out, target=target, stdout=job, stderr=stderr).returncode
 
 
 def check_streams():
@@ -53,6 +53,44 @@ def check_streams():
         assert redirected(*case) == 0, case
         for path in {"job.txt", errors} - {"joined"}:
             assert Path(path).read_bytes() == expected[path], case
+
+
+def check_files():
+    os.link("job.txt", "job_twin")
+    os.symlink("job.txt", "job_link")
+    os.symlink("../job_link", "links/job")
+    os.symlink(os.path.abspath("job.txt"), "links/1")
+    os.symlink(".", "here")
+    job_names = [
+        *("job.txt", "./job.txt", "links/../job.txt", os.path.abspath("job.txt"), "here/job.txt"),
+        *("/proc/self/cwd/job.txt", "job_twin", "job_link", "links/job", "links/1"),
+    ]
+    others = ["new", "/dev/stdout", "/dev/stderr", "/dev/null"]
+    for name, other, mode in itertools.product(job_names, others + job_names[:1], "wa"):
+        for case in (name, other, mode, "errors.txt"), (other, name, mode, "errors.txt"):
+            assert redirected(*case) == 2, case
+            start = EARLIER if mode == "a" else b""
+            assert Path("job.txt").read_bytes() == start and not os.path.exists("new"), case
+            option = "--out" if case[1] in job_names else "--residuals"
+            message = f"datumfit: {option} would replace the file that standard output goes to\n"
+            assert Path("errors.txt").read_bytes() == start + message.encode(), case
+
+    # Nor does a saved file replace the other output, when that's sent to it through a stream.
+    for residuals, out in itertools.permutations(["errors.txt", "/dev/stderr"]):
+        assert redirected(residuals, out, "w", "errors.txt") == 2
+
+    # A device isn't replaced, even if the report goes to it.
+    assert fit("/dev/null", "/dev/null", stdout=subprocess.DEVNULL).returncode == 0
+
+
+def check_warning():
+    """The warning of a large rotation doesn't land on top of the report."""
+    Path("turned.csv").write_text("id,x,y,z\nA,0,9,0\nB,0,0,9\nC,9,0,0\n")
+    apart = fit("plain.csv", "plain.json", target="turned.csv", stderr=subprocess.PIPE)
+    assert b"warning" in apart.stderr
+    for errors in "joined", "job.txt":
+        assert redirected("plain.csv", "plain.json", "w", errors, target="turned.csv") == 0
+        assert Path("job.txt").read_bytes() == apart.stdout + apart.stderr, errors
 
 
 def give_way():
@@ -92,4 +130,6 @@ def check_pipes():
 Path("few.csv").write_text("id,x,y,z\nA,9,0,0\nB,0,9,0\nC,0,0,9\n")
 REPORT, RESIDUALS, PARAMETERS = outputs_of("few.csv")
 check_streams()
+check_files()
+check_warning()
 check_pipes()
