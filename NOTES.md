@@ -1,7 +1,7 @@
 # Notes
 
 ## Open questions
-- What should happen if `--residuals` and `--out` name the same file? The parameter file would replace the residuals, in a run that reports success. For now that's a bad command line, with exit code 2, and nothing is saved. If that only shows once the residuals have been saved, as with a link to a file that didn't exist, they're kept and the exit code is 3.
+None.
 
 ## Rules that must always hold
 1. Converting my parameters to the other convention and back gives exactly the record that I started with.
@@ -46,5 +46,8 @@
 - `--residuals` can't name an input, under any path or link, because of rule 7. That's exit code 2, as it is for `--out`.
 - `--residuals` and `--out` may both name one stream, pipe or device, under any names. It gets the residuals and then the parameters. A pipe is only opened once, so its reader gets both.
 - A name for a stream is one for an open descriptor, such as `/dev/stdout`, `/dev/stderr`, `/proc/self/fd/1` or a link to one. If that stream leads to the same place as standard output, `fit` prints the output after the report.
+- The two options can't name the same file. That's exit code 2, and nothing is saved. If it only shows once the residuals have been saved, as with a link to a file that didn't exist, they're kept and the exit code is 3.
+- If both options would replace the file that standard output goes to, the message names `--out`.
+- If standard error goes to the same file as standard output, `fit` prints its warning there in its turn, even after `> job 2> job`.
 - If the parameter file can't be written, the new residuals stay saved.
 - `--out` replaces an existing file. An option that's given twice is refused, apart from `--check` with different ids.

@@ -221,6 +221,16 @@ fn outputs_clash(residuals: cli.File?, out: cli.File) -> Bool {
   overlap(file.path(), out.path()) is :one_file
 }
 
+fn refuse_to_replace_report(out: cli.File?, option: Str) {
+  if out is some(file) and replaces_report(file) {
+    fail Failure.bad_input("{option} would replace the file that standard output goes to")
+  }
+}
+
+fn replaces_report(file: cli.File) -> Bool {
+  not is_standard_output(file) and overlap(file.path(), "/dev/stdout") is :one_file
+}
+
 // Whether one of fit's outputs joins the report, whatever name it has for standard output.
 fn is_printed(file: cli.File) -> Bool {
   is_standard_output(file) or overlap(file.path(), "/dev/stdout") is :one_stream
@@ -273,9 +283,24 @@ fn save(text: Str, file: cli.File) {
   write(text, if is_printed(file) { none } else { file })
 }
 
-fn warn_of_large_rotation(record: Parameters) {
-  warning = report.large_rotation_warning(record) else return
-  io.print_error("datumfit: warning: {warning}")
+fn warning_about(record: Parameters) -> Text? {
+  warning = try report.large_rotation_warning(record)
+  "datumfit: warning: {warning}"
+}
+
+// After `> job 2> job`, standard error would write over the top of the report.
+fn warn_below_report(record: Parameters) {
+  warning = warning_about(record) else return
+  shares_file = {
+    io.stat("/dev/stdout") is some(printed)
+      and printed.kind is :file
+      and io.stat("/dev/stderr") is some(logged)
+      and logged.is_same_file(printed)
+  } catch e {
+    fail write_failure(e)
+  }
+
+  if shares_file { print("{warning}\n") } else { io.print_error(warning) }
 }
 
 fn both_outputs(outcome: Outcome) -> Text {
@@ -306,17 +331,17 @@ fn save_outputs(outcome: Outcome, options: FitOptions) {
   }
 
   claim if fails { fails Failure.write_failed(_) }
-  claim never uses write except [save]
+  claim never uses write except [save, print]
 
   // A pipe's reader may leave as soon as it's closed, so one write has to carry both.
   if options.residuals is some(file) and share_a_stream(file, options.out) {
-    warn_of_large_rotation(outcome.fitted.record)
+    warn_below_report(outcome.fitted.record)
     save(both_outputs(outcome), file)
     return
   }
 
   if options.residuals is some(file) { save(residual_file.encode(outcome), file) }
-  warn_of_large_rotation(outcome.fitted.record)
+  warn_below_report(outcome.fitted.record)
 
   // Some names only turn out to be one file once it exists, such as a link to a new file.
   if outputs_clash(options.residuals, options.out) { fail Failure.write_failed(clash_message) }
@@ -328,12 +353,14 @@ spec fn has_saved_residuals(outcome: Outcome, options: FitOptions) -> Bool {
 }
 
 // The inputs get the blame exactly if one couldn't be read or would have been overwritten, if
-// --check or --reject was misused, or if the outputs were found to clash before the fit.
+// --check or --reject was misused, or if an output was found to clash with the report or the other
+// output before the fit.
 spec fn is_input_at_fault() -> Bool {
   read_stations failed _
     or read_parameters failed _
     or read_plan failed _
     or io.is_same_file returned true
+    or replaces_report returned true
     or (outputs_clash returned true and leave_out.fit_the_rest never called)
 }
 
@@ -360,6 +387,12 @@ fn run_fit(source_file: cli.File, target_file: cli.File, options: FitOptions) {
       }
   }
 
+  // Nothing is printed, and so nothing is saved, until both outputs are known to spare the report.
+  claim before print(_) {
+    replaces_report(options.out) returned false
+      and (options.residuals is not some(file) or replaces_report(file) returned false)
+  }
+
   // No file is written until that fit's report has been printed.
   claim before save_outputs(saved, given) {
     given == options and any leave_out.fit_the_rest(_, plan) returned found {
@@ -367,11 +400,12 @@ fn run_fit(source_file: cli.File, target_file: cli.File, options: FitOptions) {
     }
   }
 
-  // Apart from that, it writes nothing but the report, with --residuals or without.
+  // Apart from that, it writes nothing but the report and a warning, with --residuals or without.
   claim before print(text) {
     any match_by_id(_, _) returned matching { text == report.of_matching(matching) }
       or any leave_out.fit_the_rest(_, plan) returned found {
         text == report.of_outcome(found, plan.rejects, options.threshold)
+          or (warning_about(found.fitted.record) is some(warning) and text == "{warning}\n")
       }
   }
 
@@ -387,6 +421,8 @@ fn run_fit(source_file: cli.File, target_file: cli.File, options: FitOptions) {
   refuse_to_overwrite(target_file, options.out)
   refuse_to_overwrite(source_file, options.residuals, "--residuals")
   refuse_to_overwrite(target_file, options.residuals, "--residuals")
+  refuse_to_replace_report(options.out, "--out")
+  refuse_to_replace_report(options.residuals, "--residuals")
   if outputs_clash(options.residuals, options.out) { fail Failure.bad_input(clash_message) }
 
   // This comes before the fit, since mistyped ids are the likeliest reason for too few stations.
@@ -422,7 +458,7 @@ fn run_apply(parameters_file: cli.File, stations_file: cli.File, options: ApplyO
     fail Failure.refused("station {e.id} would be moved beyond the largest coordinate")
   }
 
-  warn_of_large_rotation(record)
+  if warning_about(record) is some(warning) { io.print_error(warning) }
   write(coordinate_file.encode(target), options.out)
 }
 
