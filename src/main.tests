@@ -586,6 +586,69 @@ test "with too few stations for any rejection, there are just too many outliers"
   })
 }
 
+// A site of 300 m, whose target has a placeholder for E.
+const site_source = """
+  A,3900000,-100000,5000000
+  B,3900000,-99700,5000000
+  C,3900240,-100000,4999820
+  D,3900240,-99700,4999820
+  E,3900120,-99850,4999910
+  F,3900080,-99950,4999940
+  """
+
+const site_target = """
+  A,3900100,-100050,5000025
+  B,3900100,-99750,5000025
+  C,3900340,-100050,4999845
+  D,3900340,-99750,4999845
+  E,0,0,0
+  F,3900180,-100000,4999965
+  """
+
+test "a wild station is named as an end of the line that it makes" with scenarios {
+  target = site_target.lines().reversed().join("\n")
+  message =
+    "the shared stations are all on one line in the target file, " + "from C to E, 6342012 m apart"
+  with_tool(() => {
+    expect fit_rows(site_source, target, each("--reject", ""))
+      == CommandResult { ..refused(1, message), stdout: all_matched(6) }
+    expect scenarios.read_file("new") is none
+  })
+}
+
+test "--check gets round a wild station" with scenarios {
+  fitted = corners_report.replace("\n\nRMS", "\nF   0.0000  0.0000  0.0000  0.0000\n\nRMS")
+  checks = """
+
+    Check stations: 1
+    id             dx          dy             dz        length
+    E   -3900220.0000  99900.0000  -4999935.0000  6342006.4698  OUTLIER
+    RMS of the check stations: 6342006.4698 m
+
+    """
+  with_tool(() => {
+    expect fit_rows(site_source, site_target, "--check E")
+      == CommandResult { stdout: all_matched(6) + fitted + checks }
+    expect written_record() == parameter_file.decode(plain_shift_file)
+  })
+}
+
+test "a line's ends are in the source's order, and a check station isn't one" with scenarios {
+  source = line_rows([4, 8], 3_900_000, -100_000, 5_000_000)
+    + side_source
+    + line_rows([2, 1], 3_900_000, -100_000, 5_000_000)
+  target = line_rows([4, 8], 3_900_100, -100_050, 5_000_025)
+    + "SIDE,3900740,-99600,4999545\n"
+    + line_rows([2, 1], 3_900_100, -100_050, 5_000_025)
+  message = "the shared stations are all on one line in the source file, "
+    + "from L8 to L2, 600 m apart (check stations weren't counted)"
+  with_tool(() => {
+    expect fit_rows(source, target, "--check SIDE --check L1")
+      == CommandResult { ..refused(1, message), stdout: all_matched(5) }
+    expect scenarios.read_file("new") is none
+  })
+}
+
 const example_residuals = """
   id,use,dx,dy,dz,length,outlier
   BEACON,fit,-0.0015,-0.0111,0.0023,0.0114,no
