@@ -137,6 +137,43 @@ test "stations on one line are refused, in either file" {
   expect fit(swapped, :position_vector, 0) fails :source_on_one_line
 }
 
+fn refusal_message(pairs: [Pair]) -> Text {
+  _ = fit(pairs, :position_vector, 0) catch refusal { return refusal.message() }
+  "it wasn't refused"
+}
+
+// There are few enough of these that stations often share an end, or are all at one point.
+type Along = Int where -3 <= it <= 3
+
+test "a refusal for one line names the first station at each end, and how far apart they are" (
+  first_three: [Along; 3],
+  more: List<Along>,
+  direction: [i8; 3],
+) {
+  steps = first_three.map(n => n) + more
+  stride = vec3(F64(direction[0]), F64(direction[1]), 0.5 + F64(direction[2])) * 1.37
+  file = each("source", "target")
+
+  // The ids sort against the stations' order, and the other file has other ends.
+  pairs = List.filled_by(steps.size, i => {
+    on_line = network[0] + stride * F64(steps[i])
+    elsewhere = network[i % 5]
+    (source, target) = if file == "source" { (on_line, elsewhere) } else { (elsewhere, on_line) }
+    Pair { id: "S{9999 - i}", source, target }
+  })
+
+  low = steps.find_min_by(n => n) else panic("there are three")
+  high = steps.find_min_by(n => -n) else panic("there are three")
+  metres = stride.length() * F64(steps[high] - steps[low])
+  ends = "from {pairs[min(low, high)].id} to {pairs[max(low, high)].id}"
+
+  // A float holds these coordinates to a nanometre, so a length that near a half may go either way.
+  expect [metres - 1e-8, metres + 1e-8].any(
+    length => refusal_message(pairs)
+      == "the shared stations are all on one line in the {file} file, {ends}, {length.round()} m apart"
+  )
+}
+
 test "a scale or a shift that a record can't hold is refused" {
   (origin, source_size, target_size) = each((0.0, 0.1, 1e9), (0.0, 1e9, 0.1), (1e8, 1.0, 1e6))
   corners = [vec3(1.0, 0.0, 0.0), vec3(0.0, 1.0, 0.0), vec3(0.0, 0.0, 1.0)]
