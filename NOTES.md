@@ -41,6 +41,7 @@ None.
 - In each table of residuals, an id that's wider than 40 columns pushes its own numbers to the right, and doesn't widen the other rows.
 - The two stations at the ends of a line are found by going from the station that's farthest from the earth's centre to the one that's farthest from it, and on to the one that's farthest from that. A tie is settled by the coordinates. Distances are worked out in floating point, so a station that's exactly at the limit may count as on the line or off it.
 - Stations on one line in either file are refused. So is a fit whose scale or shift a record can't hold.
+- A refusal for one line names the ends in the source file's order, and rounds half a metre up. Of stations in the fit that share an end's position, it names the first in the source file. So if they're all at one point, it says "from A to A, 0 m apart". If both files have a line, it describes the source's.
 - A refused fit still lists the unmatched ids.
 - If the report can't be printed in full, as when `| head` cuts off a long one, neither the residuals nor the parameter file is written. Any command whose printing is cut off says so, and exits with 3, even with `--help` or `--out /dev/stdout`.
 - `--residuals` can't name an input, under any path or link, because of rule 7. That's exit code 2, as it is for `--out`.

@@ -43,6 +43,10 @@ fn refused(exit_code: u8, message: Str) -> CommandResult {
   CommandResult { exit_code, stderr: "datumfit: {message}\n" }
 }
 
+fn on_one_line(file: Str, ends: Str) -> Text {
+  "the shared stations are all on one line in the {file} file, {ends}"
+}
+
 const example_report = """
   Stations in both files: 7
   Only in the source file: 1
@@ -147,7 +151,7 @@ test "a refused fit still lists the unmatched ids, and leaves the old file" with
     // D is off the line, but it isn't in both files.
     write_file("b", "id,x,y,z\nA,0,0,0\nB,1,1,1\nC,3,3,3\n")
     expect run_command("fit a b --convention position-vector --out new") == CommandResult {
-      ..refused(1, "the shared stations are all on one line in the source file"),
+      ..refused(1, on_one_line("source", "from A to C, 5 m apart")),
       stdout: "Stations in both files: 3\nOnly in the source file: 1\n  D\nOnly in the target file: 0\n",
     }
 
@@ -178,7 +182,7 @@ test "a straight line that's given to the centimetre is refused" with scenarios 
     write_file("a", source)
     write_file("b", target)
     expect run_command("fit a b --convention position-vector --out new") == CommandResult {
-      ..refused(1, "the shared stations are all on one line in the source file"),
+      ..refused(1, on_one_line("source", "from A to D, 1000 m apart")),
       stdout: all_matched(4),
     }
 
@@ -204,7 +208,7 @@ test "stations just within the limit of a line are refused, in either file" with
     each((100.0, 0.021, 0.019, "target"), (10_000.0, 0.99, 0.99, "source"))
   with_tool(() => {
     expect fit_three_stations(length, source_offset, target_offset) == CommandResult {
-      ..refused(1, "the shared stations are all on one line in the {file} file"),
+      ..refused(1, on_one_line(file, "from A to C, {length} m apart")),
       stdout: all_matched(3),
     }
   })
@@ -251,7 +255,11 @@ test "stations near a line get the same answer, in whatever order either file li
     write_file("b", "id,x,y,z\n" + target_order.map(i => rows[i]).join("\n"))
     as_listed = run_command("fit listed listed --convention position-vector --out new")
     reordered = run_command("fit a b --convention position-vector --out new")
-    expect (reordered.exit_code, reordered.stderr) == (as_listed.exit_code, as_listed.stderr)
+
+    // The ends are the same two stations, but are named in the source's order.
+    ends = if source_order[0] == 0 { "A to D" } else { "D to A" }
+    expect (reordered.exit_code, reordered.stderr)
+      == (as_listed.exit_code, as_listed.stderr.replace("A to D", ends))
   })
 }
 
@@ -339,9 +347,9 @@ test "check stations don't count towards three stations, or as being off a line"
   line_target = "A,3900100,-100050,5000025\nB,3900100,-99050,5000025\n"
     + "C,3900100,-98050,5000025\nD,3901700,-99050,4998825\n"
   too_few = "the fit needs at least 3 stations that are in both files"
-  (source, options, message): (Str, Str, Str) = each(
-    (line_source, "--check D", "the shared stations are all on one line in the source file"),
-    (corners_source, "--check D", "the shared stations are all on one line in the target file"),
+  (source, options, message): (Str, Str, Text) = each(
+    (line_source, "--check D", on_one_line("source", "from A to C, 2000 m apart")),
+    (corners_source, "--check D", on_one_line("target", "from A to C, 2000 m apart")),
     (line_source, "--check A --check B", too_few),
     (line_source, "--check A --check B --check C --check D", too_few),
   )

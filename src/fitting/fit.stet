@@ -2,15 +2,19 @@
 pub module
 
 import ../datum/parameters { Convention, Parameters, Shift }
+import ../datum/stations { Vector }
 import ../datum/transform { Transform }
 import ./horn
 import ./line { is_on_one_line }
 import ./matching { Pair }
 
+// The ids of the stations at a line's ends, in the source's order, and the distance between them.
+pub data Line { from: Text, to: Text, metres: Int }
+
 pub type Refusal =
   | too_few_stations
-  | source_on_one_line
-  | target_on_one_line
+  | source_on_one_line(Line)
+  | target_on_one_line(Line)
   | out_of_range
   | residual_too_long
   | too_many_outliers
@@ -19,8 +23,8 @@ pub type Refusal =
 pub fn Refusal.message(self) -> Text {
   match self {
     :too_few_stations => "the fit needs at least 3 stations that are in both files"
-    :source_on_one_line => "the shared stations are all on one line in the source file"
-    :target_on_one_line => "the shared stations are all on one line in the target file"
+    :source_on_one_line(found) => found.message("source")
+    :target_on_one_line(found) => found.message("target")
     :out_of_range =>
       "the two files are so unlike that a parameter file can't hold their scale or shift"
     :residual_too_long => "a station that was left out has a residual that's too long to report"
@@ -30,9 +34,14 @@ pub fn Refusal.message(self) -> Text {
   }
 }
 
+fn Line.message(self, file: Str) -> Text {
+  "the shared stations are all on one line in the {file} file, "
+    + "from {@from} to {@to}, {@metres} m apart"
+}
+
 // Whether it's about the number or the layout of the stations that were given to the fit.
 pub fn Refusal.is_about_layout(self) -> Bool {
-  self is :too_few_stations | :source_on_one_line | :target_on_one_line
+  self is :too_few_stations | :source_on_one_line(_) | :target_on_one_line(_)
 }
 
 // Metres, rounded as they're reported, so that a flag always agrees with the number beside it.
@@ -59,9 +68,9 @@ pub fn fit(pairs: [Pair], convention: Convention, threshold: Distance) -> Fit {
   }
 
   // It says that stations are on one line exactly if they are, and names the right file.
-  claim (fails Refusal.source_on_one_line)
+  claim (fails Refusal.source_on_one_line(_))
     == (pairs.size >= 3 and is_on_one_line(pairs.map(pair => pair.source)))
-  claim (fails Refusal.target_on_one_line)
+  claim (fails Refusal.target_on_one_line(_))
     == (pairs.size >= 3
       and not is_on_one_line(pairs.map(pair => pair.source))
       and is_on_one_line(pairs.map(pair => pair.target)))
@@ -122,9 +131,24 @@ pub proof fn a_trial_has_the_rms_of_its_fit(
 // The record is in the position-vector convention.
 fn solve(pairs: [Pair]) -> Parameters {
   if pairs.size < 3 { fail Refusal.too_few_stations }
-  if is_on_one_line(pairs.map(pair => pair.source)) { fail Refusal.source_on_one_line }
-  if is_on_one_line(pairs.map(pair => pair.target)) { fail Refusal.target_on_one_line }
+  if line_of(pairs, pair => pair.source) is some(found) { fail Refusal.source_on_one_line(found) }
+  if line_of(pairs, pair => pair.target) is some(found) { fail Refusal.target_on_one_line(found) }
   nearest_record(horn.solve(pairs)) else fail Refusal.out_of_range
+}
+
+// Returns none unless the stations' positions in one file are all on one line.
+fn line_of(pairs: [Pair], position: fn(Pair) -> Vector) -> Line? {
+  positions = pairs.map(position)
+  if not is_on_one_line(positions) { return none }
+
+  (start, end) = line.ends(positions)
+  start_at = positions.find(start) else panic("an end is a station")
+  end_at = positions.find(end) else panic("an end is a station")
+  Line {
+    from: pairs[min(start_at, end_at)].id,
+    to: pairs[max(start_at, end_at)].id,
+    metres: (end - start).length().round().to_int() else panic("coordinates are in range"),
+  }
 }
 
 // Says how well a record fits some stations, which needn't be those that it was fitted to. The

@@ -1,7 +1,6 @@
 import math { pi }
 import vectors { vec3 }
 import ../datum/parameters { Rotation }
-import ../datum/stations { Vector }
 
 // Five stations across Great Britain.
 const network: List<Vector> = [
@@ -132,9 +131,9 @@ test "fewer than three stations are refused" {
 
 test "stations on one line are refused, in either file" {
   pairs = paired(network, source => vec3(source.x, 2.0 * source.x, 7.0))
-  expect fit(pairs, :position_vector, 0) fails :target_on_one_line
+  expect fit(pairs, :position_vector, 0) fails :target_on_one_line(_)
   swapped = pairs.map(pair => Pair { id: pair.id, source: pair.target, target: pair.source })
-  expect fit(swapped, :position_vector, 0) fails :source_on_one_line
+  expect fit(swapped, :position_vector, 0) fails :source_on_one_line(_)
 }
 
 fn refusal_message(pairs: [Pair]) -> Text {
@@ -171,6 +170,14 @@ test "a refusal for one line names the first station at each end, and how far ap
   expect [metres - 1e-8, metres + 1e-8].any(
     length => refusal_message(pairs)
       == "the shared stations are all on one line in the {file} file, {ends}, {length.round()} m apart"
+  )
+}
+
+test "stations at 0 and at -0 share an end" {
+  (first, second) = each((0.0, -0.0), (-0.0, 0.0))
+  sources = [vec3(first, 0.0, 0.0), vec3(second, 0.0, 0.0), vec3(0.0, 2.5, 0.0)]
+  expect fit(paired(sources, source => source), :position_vector, 0) fails :source_on_one_line(
+    Line { from: "S0", to: "S2", metres: 3 }
   )
 }
 

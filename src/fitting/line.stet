@@ -21,15 +21,19 @@ internal fn is_on_one_line(positions: [Vector]) -> Bool {
 
   if positions.is_empty() { return true }
 
-  // The station that's farthest from any other is at an end. The search starts from the outermost
-  // one, and not from the first that's listed, so that the order doesn't matter.
-  start = farthest(positions, farthest(positions, Vector.zero()))
-  end = farthest(positions, start)
+  (start, end) = ends(positions)
   span = end - start
   prove is_farthest(positions, start, end)
   direction = span.normalize() else return true  // They're all at one point.
   tolerance = max(tolerance_metres, span.length() * tolerance_per_metre)
   positions.all(position => (position - start).cross(direction).length() <= tolerance)
+}
+
+// The station that's farthest from any other is at an end. The search starts from the outermost
+// one, and not from the first that's listed, so that the order doesn't matter.
+internal fn ends(positions: [Vector]) -> (Vector, Vector) {
+  start = farthest(positions, farthest(positions, Vector.zero()))
+  (start, farthest(positions, start))
 }
 
 fn farthest(positions: [Vector], from: Vector) -> Vector {

@@ -94,5 +94,5 @@ test "a first fit that flags nothing is the result, and one that's refused stays
   expect rejected_ids(corners()[..3]).is_empty()
   expect rejected_ids(corners()[..2]) fails :too_few_stations
   line = List.filled_by(6, i => station("L{i}", 0.0, 1000.0 * F64(i)))
-  expect rejected_ids(line) fails :source_on_one_line
+  expect rejected_ids(line) fails :source_on_one_line(_)
 }
