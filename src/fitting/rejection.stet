@@ -68,7 +68,6 @@ internal fn fit_without_outliers(
 
     if not is_enough(kept.size - 1, pairs.size) { fail Refusal.too_many_outliers }
     at = next_to_reject(kept, fitted)
-    prove can_spare_the_worst(kept, convention, threshold)
     proof reject_one(pairs, rejected, at)
     rejected.push(kept.remove(at))
   }
@@ -92,17 +91,12 @@ fn next_to_reject(pairs: [Pair], fitted: Fit) -> Size {
   }
 
   longest = fitted.residuals.map(residual => residual.length).max()
-  prove every at in 0..pairs.size {
-    is_longest(fitted, at) == (fitted.residuals[at].length == longest)
-  }
-
   var trials = List<Trial>(), needed_ids = List<Text>()
   for at in 0..pairs.size {
     invariant needed_ids.is_empty() == every done in 0..at {
       if fitted.residuals[done].length == longest { trial_rms(pairs.without(done)) is not none }
     }
 
-    prove identical(pairs.without(at), (pairs[..at] + pairs[at + 1..])[..])
     if trial_rms(pairs[..at] + pairs[at + 1..]) is some(rms) {
       trials.push(Trial { at, rms })
     } else if fitted.residuals[at].length == longest {
