@@ -86,6 +86,7 @@ claim never uses io.save_or_print except [write]
 claim never uses io.read except [read_file]
 
 fn read_file(file: cli.File) -> List<u8> {
+  claim before io.read(path, _) { path == file.path() }
   claim if succeeds {
     any io.read(path, _) returned contents { path == file.path() and result == contents }
   }
