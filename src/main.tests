@@ -47,6 +47,9 @@ fn on_one_line(file: Str, ends: Str) -> Text {
   "the shared stations are all on one line in the {file} file, {ends}"
 }
 
+const ten_arcsecond_warning = "datumfit: warning: the rotation is large, so software that uses "
+  + "the small-angle formula may differ by up to 0.0075 m\n"
+
 const example_report = """
   Stations in both files: 7
   Only in the source file: 1
@@ -156,6 +159,17 @@ test "a refused fit still lists the unmatched ids, and leaves the old file" with
     }
 
     expect scenarios.read_file("new") == "an earlier result"
+  })
+}
+
+test "ids that differ in case or by a leading zero don't match" with scenarios {
+  target = corners_target.replace("C,", "c,").replace("D,", "0D,")
+  with_tool(() => {
+    expect fit_rows(corners_source, target, "") == CommandResult {
+      ..refused(1, "the fit needs at least 3 stations that are in both files"),
+      stdout: "Stations in both files: 2\nOnly in the source file: 2\n  C\n  D\n"
+        + "Only in the target file: 2\n  c\n  0D\n",
+    }
   })
 }
 
@@ -858,6 +872,32 @@ test "convert goes to the other convention and back" with scenarios {
   })
 }
 
+// OSGB36 to WGS 84, as someone would type it.
+const published_file = `{"convention": "position-vector", "tx_m": 446.448, "ty_m": -125.157, `
+  + `"tz_m": 542.06, "rx_uas": 150200, "ry_uas": 247000, "rz_uas": -842100, "scale_ppb": -20489}`
+
+const published_in_coordinate_frame = """
+  \{
+    "convention": "coordinate-frame",
+    "tx_m": 446.448000,
+    "ty_m": -125.157000,
+    "tz_m": 542.060000,
+    "rx_uas": -150200,
+    "ry_uas": -247000,
+    "rz_uas": 842100,
+    "scale_ppb": -20489
+  }
+
+  """
+
+test "convert changes the sign of each rotation in a file that was typed by hand" with scenarios {
+  with_tool(() => {
+    write_file("p.json", published_file + "\n")
+    expect run_command("convert p.json --to coordinate-frame")
+      == CommandResult { stdout: published_in_coordinate_frame }
+  })
+}
+
 test "convert says what's wrong with its input" with scenarios {
   with_tool(() => {
     expect run_command("convert x --to position-vector") == refused(2, "x: no such file or folder")
@@ -875,6 +915,52 @@ test "apply gives the same coordinates from either convention" with scenarios {
     expect run_command("apply pv.json wgs72.csv") == CommandResult { stdout: wgs84 }
     expect run_command("apply cf.json wgs72.csv --out new") == CommandResult {}
     expect scenarios.read_file("new") == wgs84
+  })
+}
+
+test "apply finds the columns by name, and keeps the stations' order" with scenarios {
+  marks = """
+    Z,note,ID,X,Y
+    5020322.479,pillar,TOR,3909833.018,-147097.138
+    5257665.437,pillar,CAIRN,3579685.565,-199451.215
+
+    """
+  moved = """
+    id,x,y,z
+    TOR,3910204.768521,-147238.898830,5020756.888601
+    CAIRN,3580064.150388,-199590.728138,5258095.340898
+
+    """
+  with_tool(() => {
+    write_file("p.json", published_in_coordinate_frame)
+    write_file("marks.csv", marks)
+    expect run_command("apply p.json marks.csv") == CommandResult { stdout: moved }
+  })
+}
+
+test "apply turns a station by the true rotation, and warns that the formulas differ"
+    with scenarios {
+  turn = `{"convention": "position-vector", "tx_m": 0, "ty_m": 0, "tz_m": 0, `
+    + `"rx_uas": 0, "ry_uas": 0, "rz_uas": 10000000, "scale_ppb": 0}`
+  with_tool(() => {
+    write_file("p.json", turn)
+    write_file("marks.csv", "id,x,y,z\nEQ,6378137,0,0\n")
+    expect run_command("apply p.json marks.csv") == CommandResult {
+      stdout: "id,x,y,z\nEQ,6378136.992504,309.220808,0.000000\n",
+      stderr: ten_arcsecond_warning,
+    }
+  })
+}
+
+test "apply refuses to move a station from within the largest coordinate to beyond it"
+    with scenarios {
+  lift = `{"convention": "position-vector", "tx_m": 0, "ty_m": 0, "tz_m": 25, `
+    + `"rx_uas": 0, "ry_uas": 0, "rz_uas": 0, "scale_ppb": 0}`
+  with_tool(() => {
+    write_file("p.json", lift)
+    write_file("marks.csv", "id,x,y,z\nA,1,2,3\nFAR,0,0,999999980\n")
+    expect run_command("apply p.json marks.csv")
+      == refused(1, "station FAR would be moved beyond the largest coordinate")
   })
 }
 
@@ -955,14 +1041,12 @@ test "a quoted cell on one line may have commas and doubled quotes" with scenari
 }
 
 test "apply and fit warn of a rotation that the small-angle formula gets wrong" with scenarios {
-  warning = "datumfit: warning: the rotation is large, so software that uses the small-angle "
-    + "formula may differ by up to 0.0075 m\n"
   with_tool(() => {
     write_file("large.json", position_vector_file.replace("554000", "10000000"))
     expect run_command("apply large.json local.csv --out turned.csv")
-      == CommandResult { stderr: warning }
+      == CommandResult { stderr: ten_arcsecond_warning }
     fitted = run_command("fit local.csv turned.csv --convention position-vector --out new")
-    expect fitted.exit_code == 0 and fitted.stderr == warning
+    expect fitted.exit_code == 0 and fitted.stderr == ten_arcsecond_warning
   })
 }
 
