@@ -6,6 +6,8 @@ import system
 import ./datum/parameters { Convention, Parameters }
 import ./datum/stations { Stations }
 import ./datum/transform { Transform }
+import ./failure { Failure, report_failure, write_failure }
+import ./files/input { read_parameters, read_stations, refuse_to_overwrite }
 import ./fitting/fit { Distance }
 import ./fitting/leave_out { Outcome, Plan }
 import ./fitting/matching { Pair, match_by_id }
@@ -56,9 +58,6 @@ FitOptions is cli.Cli {
 ApplyOptions is cli.Cli { out as "-o --out FILE" }
 ConvertOptions is cli.Cli { to as "--to", out as "-o --out FILE" }
 
-// The ways that a run can fail. Each one holds the message for the user.
-type Failure = refused(Text) | bad_input(Text) | write_failed(Text)
-
 // No run overwrites an input. Each file that it has read was found not to be the output, and it
 // reads no more once it has begun to write. These cover any command that's added later, too.
 claim before io.save_or_print(out, _) {
@@ -83,38 +82,7 @@ claim never uses files except [
 claim never uses io.save_or_print except [write]
 
 // A link may be followed anywhere, but only a file that the command line names is ever read.
-claim never uses io.read except [read_file]
-
-fn read_file(file: cli.File) -> List<u8> {
-  claim before io.read(path, _) { path == file.path() }
-  claim if succeeds {
-    any io.read(path, _) returned contents { path == file.path() and result == contents }
-  }
-
-  io.read(file.path()) catch e { fail Failure.bad_input(e.unquoted()) }
-}
-
-fn read_parameters(file: cli.File) -> Parameters {
-  claim if succeeds {
-    any read_file(from) returned bytes { from == file and parameter_file.decode(bytes) == result }
-  }
-
-  contents = read_file(file)
-  parameter_file.decode(contents) catch e {
-    fail Failure.bad_input("{file.text()}: {parameter_file.explain(contents, e)}")
-  }
-}
-
-fn read_stations(file: cli.File) -> Stations {
-  claim if succeeds {
-    any read_file(from) returned bytes {
-      from == file and identical(coordinate_file.decode(bytes), result)
-    }
-  }
-
-  contents = read_file(file)
-  coordinate_file.decode(contents) catch e { fail Failure.bad_input("{file.text()}: {e.message}") }
-}
+claim never uses io.read except [input.read_file]
 
 fn read_plan(options: FitOptions, pairs: [Pair]) -> Plan {
   claim if succeeds {
@@ -135,19 +103,6 @@ fn read_plan(options: FitOptions, pairs: [Pair]) -> Plan {
   }
 
   Plan { checked, rejects: not options.reject.is_empty() }
-}
-
-fn write_failure(cause: io.Error) -> Failure {
-  :write_failed("couldn't write the output: {cause.unquoted()}")
-}
-
-// Call this after reading the input, so that a failure to compare the two is the output's fault.
-fn refuse_to_overwrite(input: cli.File, out: cli.File?, option: Str = "--out") {
-  output = out else return
-  is_input = io.is_same_file(input.path(), output.path()) catch e { fail write_failure(e) }
-  if is_input {
-    fail Failure.bad_input("{option} would overwrite the input {input.text()}")
-  }
 }
 
 // These are the names for which `io.save_or_print` would print.
@@ -498,16 +453,6 @@ fn run(command: Command) {
   }
 }
 
-fn report_failure(failure: Failure) -> u8 {
-  (exit_code, message): (u8, Str) = match failure {
-    :refused(text) => (1, text)
-    :bad_input(text) => (2, text)
-    :write_failed(text) => (3, text)
-  }
-
-  io.report(exit_code, "datumfit: {system.unquoted_line(message)}")
-}
-
 // `cli` says that every List can be repeated, but --reject can't.
 fn help_line(line: Str) -> Text {
   if line.starts_with("  --reject ") { line.trim_suffix(" (can be repeated)") } else { line }
@@ -526,10 +471,10 @@ fn main() -> u8 {
 
     // `cli` could print the help, but wouldn't exit with 3 if it was lost.
     help = e.help.map(line => "{help_line("{line}")}\n").join("")
-    print(help) catch failure { return report_failure(failure) }
+    print(help) catch cause { return report_failure(cause) }
     return 0
   }
 
-  run(command) catch failure { return report_failure(failure) }
+  run(command) catch cause { return report_failure(cause) }
   0
 }
