@@ -11,4 +11,4 @@ limits src/main.stet
   // claims in src/main.stet, the only contents that are read are those of the arguments.
   may read anything
   may edit $--out, $--residuals
-  only src/main, src/files/ may use files
+  only src/files/ may use files

@@ -2,12 +2,13 @@
 import cli
 import file_details
 import io
-import system
 import ./datum/parameters { Convention, Parameters }
 import ./datum/stations { Stations }
 import ./datum/transform { Transform }
 import ./failure { Failure, report_failure, write_failure }
+import ./files/destination { Destination, overlap }
 import ./files/input { read_parameters, read_stations, refuse_to_overwrite }
+import ./files/output { print, write }
 import ./fitting/fit { Distance }
 import ./fitting/leave_out { Outcome, Plan }
 import ./fitting/matching { Pair, match_by_id }
@@ -105,139 +106,7 @@ fn read_plan(options: FitOptions, pairs: [Pair]) -> Plan {
   Plan { checked, rejects: not options.reject.is_empty() }
 }
 
-// These are the names for which `io.save_or_print` would print.
-fn is_standard_output(file: cli.File) -> Bool {
-  var name = Text(file.text())
-  while name.contains("/./") { name = name.replace("/./", "/") }
-  name == "/dev/stdout" or name == "/dev/fd/1"
-}
-
 const clash_message = "--out and --residuals name the same file, so it can't write both"
-
-// Linux follows no more links than this in one path.
-const max_links = 40
-
-// Whether the path stands for a stream that's already open, as /dev/stderr does. Such a path leads
-// through a link in /proc, which is all that tells it from a name for the file behind the stream.
-fn is_descriptor(start: Path) -> Bool {
-  descriptors = io.stat("/proc/self/fd") else return false
-  var path = start
-  for _ in 0..max_links {
-    link = io.stat_no_follow(path) else return false
-    if link.kind is not :link { return false }
-    if link.device == descriptors.device { return true }
-    path = follow_link(path)
-  }
-
-  false
-}
-
-// Goes just one step, even if that's to another link.
-fn follow_link(link: Path) -> Path {
-  var target = system.decode_file_name(file_details.link_target(link))
-  if not target.starts_with("/") and link.display().cut_last('/') is (folder, some(_)) {
-    target = "{folder}/{target}"
-  }
-
-  system.any_path(target)
-}
-
-// What two names for outputs have in common.
-type Overlap =
-  | apart
-  | one_stream  // each write comes after the last
-  | one_file    // a save replaces what's there
-
-// Unlike `io.is_same_file`, this also knows a file that's yet to be made.
-fn overlap(first: Path, second: Path) -> Overlap {
-  claim if fails { fails Failure.write_failed(_) }
-
-  {
-    match (io.stat(first), io.stat(second)) {
-      (some(found), some(other)) if found.is_same_file(other) => {
-        is_stream = found.kind is not :file or (is_descriptor(first) and is_descriptor(second))
-        if is_stream { :one_stream } else { :one_file }
-      }
-      (none, none) if io.is_within(first, second) and io.is_within(second, first) => :one_file
-      else => :apart
-    }
-  } catch e {
-    // No file can be at such a path, which its own write will report.
-    if e.reason is :not_folder { return :apart }
-    fail write_failure(e)
-  }
-}
-
-// Whether saving the parameter file would replace the residuals.
-fn outputs_clash(residuals: cli.File?, out: cli.File) -> Bool {
-  claim if fails { fails Failure.write_failed(_) }
-
-  file = residuals else return false
-  if is_standard_output(file) and is_standard_output(out) { return false }
-  overlap(file.path(), out.path()) is :one_file
-}
-
-fn refuse_to_replace_report(out: cli.File?, option: Str) {
-  if out is some(file) and replaces_report(file) {
-    fail Failure.bad_input("{option} would replace the file that standard output goes to")
-  }
-}
-
-fn replaces_report(file: cli.File) -> Bool {
-  not is_standard_output(file) and overlap(file.path(), "/dev/stdout") is :one_file
-}
-
-// Whether one of fit's outputs joins the report, whatever name it has for standard output.
-fn is_printed(file: cli.File) -> Bool {
-  is_standard_output(file) or overlap(file.path(), "/dev/stdout") is :one_stream
-}
-
-// Whether both go to one stream that has to be opened, such as a named pipe.
-fn share_a_stream(residuals: cli.File, out: cli.File) -> Bool {
-  not is_printed(residuals) and overlap(residuals.path(), out.path()) is :one_stream
-}
-
-// Replaces the file all at once, or prints the text if there's no file.
-fn write(text: Str, out: cli.File?) {
-  claim before io.save_or_print(path, _) { out is some(file) and path == file.path() }
-  claim before io.write_stdout(bytes) { bytes == text.bytes }
-  claim before io.write_stdout(_) {
-    if out is some(file) { is_standard_output(file) }
-  }
-
-  claim if succeeds { io.save_or_print returned _ or io.write_stdout returned _ }
-  claim if fails { fails Failure.write_failed(_) }
-
-  // `save_or_print` can print too, but a closed pipe would then end the run without a message.
-  {
-    if out is some(file) and not is_standard_output(file) {
-      io.save_or_print(file.path(), add => add(text))
-    } else {
-      io.write_stdout(text)
-    }
-  } catch e {
-    fail write_failure(e)
-  }
-}
-
-fn print(text: Str) {
-  claim before write(given, out) { given == text and out is none }
-  claim if succeeds { write returned _ }
-
-  write(text, none)
-}
-
-// Writes one of fit's outputs. If its stream leads to the report's file, it's printed, since after
-// `> job 2> job` the other stream would start from the top.
-fn save(text: Str, file: cli.File) {
-  claim before write(given, out) {
-    given == text and (out == file or (out is none and is_printed(file) returned true))
-  }
-
-  claim if succeeds { write returned _ }
-
-  write(text, if is_printed(file) { none } else { file })
-}
 
 fn warning_about(record: Parameters) -> Text? {
   warning = try report.large_rotation_warning(record)
@@ -247,16 +116,11 @@ fn warning_about(record: Parameters) -> Text? {
 // After `> job 2> job`, standard error would write over the top of the report.
 fn warn_below_report(record: Parameters) {
   warning = warning_about(record) else return
-  shares_file = {
-    io.stat("/dev/stdout") is some(printed)
-      and printed.kind is :file
-      and io.stat("/dev/stderr") is some(logged)
-      and logged.is_same_file(printed)
-  } catch e {
-    fail write_failure(e)
+  if destination.is_standard_error_in_output_file() {
+    print("{warning}\n")
+  } else {
+    io.print_error(warning)
   }
-
-  if shares_file { print("{warning}\n") } else { io.print_error(warning) }
 }
 
 fn both_outputs(outcome: Outcome) -> Text {
@@ -266,46 +130,116 @@ fn both_outputs(outcome: Outcome) -> Text {
   residual_file.encode(outcome) + parameter_file.encode(outcome.fitted.record)
 }
 
-fn save_outputs(outcome: Outcome, options: FitOptions) {
-  // --residuals gets the residuals, and once they're saved, --out gets the record. A stream that
-  // they share gets both.
-  claim before save(text, file) {
-    (file == options.residuals and text == residual_file.encode(outcome))
-      or (file == options.out
-        and text == parameter_file.encode(outcome.fitted.record)
-        and has_saved_residuals(outcome, options))
-      or (file == options.residuals
-        and text == both_outputs(outcome)
-        and share_a_stream(file, options.out) returned true)
+// Refuses outputs that would replace the report's file, or each other.
+fn refuse_clashes(options: FitOptions) {
+  out = Destination.of(options.out)
+  refuse_to_replace_report(out, "--out")
+  residuals = Destination.of(options.residuals else return)
+  refuse_to_replace_report(residuals, "--residuals")
+  if overlap(residuals, out) is :one_file { fail Failure.bad_input(clash_message) }
+}
+
+fn refuse_to_replace_report(to: Destination, option: Str) {
+  if overlap(to, :standard_output) is :one_file {
+    fail Failure.bad_input("{option} would replace the file that standard output goes to")
+  }
+}
+
+// How the residuals and the parameters get to their destinations.
+type Route =
+  | parameters_only(Destination)
+  | in_turn(residuals: Destination, parameters: Destination)
+  // A pipe's reader may leave as soon as it's closed, so one write has to carry both.
+  | together(Destination)
+
+fn route(options: FitOptions) -> Route {
+  out = beside_report(options.out)
+  residuals = beside_report(options.residuals else return :parameters_only(out))
+  if residuals is :named(_) and overlap(residuals, out) is :one_stream {
+    :together(residuals)
+  } else {
+    :in_turn(residuals, out)
+  }
+}
+
+// An output whose stream leads to the report is printed, whatever its name. After `> job 2> job`,
+// the other stream would start from the top.
+fn beside_report(file: cli.File) -> Destination {
+  to = Destination.of(file)
+  if overlap(to, :standard_output) is :one_stream { :standard_output } else { to }
+}
+
+fn write_outputs(outcome: Outcome, options: FitOptions) {
+  // --residuals gets the residuals, and once they're written, --out gets the record. A stream that
+  // they share gets both. Apart from those, it only prints the warning.
+  claim before write(text, to) {
+    (text == residual_file.encode(outcome) and leads_to(options.residuals, to))
+      or (text == parameter_file.encode(outcome.fitted.record)
+        and leads_to(options.out, to)
+        and has_written_residuals(outcome, options))
+      or (text == both_outputs(outcome)
+        and leads_to(options.residuals, to)
+        and is_shared(to, options))
+      or (to is :standard_output
+        and warning_about(outcome.fitted.record) is some(warning)
+        and text == "{warning}\n")
   }
 
   // If it succeeds, it has written the record, and the residuals if they were asked for.
   claim if succeeds {
-    (save(parameter_file.encode(outcome.fitted.record), options.out) returned _
-        and has_saved_residuals(outcome, options))
-      or (options.residuals is some(file) and save(both_outputs(outcome), file) returned _)
+    (was_written(parameter_file.encode(outcome.fitted.record), options.out)
+        and has_written_residuals(outcome, options))
+      or was_written(both_outputs(outcome), options.residuals)
   }
 
   claim if fails { fails Failure.write_failed(_) }
-  claim never uses write except [save, print]
 
-  // A pipe's reader may leave as soon as it's closed, so one write has to carry both.
-  if options.residuals is some(file) and share_a_stream(file, options.out) {
-    warn_below_report(outcome.fitted.record)
-    save(both_outputs(outcome), file)
-    return
+  record = outcome.fitted.record
+  match route(options) {
+    :parameters_only(out) => {
+      warn_below_report(record)
+      write(parameter_file.encode(record), out)
+    }
+    :in_turn(residuals, out) => {
+      write(residual_file.encode(outcome), residuals)
+      warn_below_report(record)
+
+      // Some names only turn out to be one file once it exists, such as a link to a new file.
+      if overlap(residuals, out) is :one_file { fail Failure.write_failed(clash_message) }
+      write(parameter_file.encode(record), out)
+    }
+    :together(stream) => {
+      warn_below_report(record)
+      write(both_outputs(outcome), stream)
+    }
   }
-
-  if options.residuals is some(file) { save(residual_file.encode(outcome), file) }
-  warn_below_report(outcome.fitted.record)
-
-  // Some names only turn out to be one file once it exists, such as a link to a new file.
-  if outputs_clash(options.residuals, options.out) { fail Failure.write_failed(clash_message) }
-  save(parameter_file.encode(outcome.fitted.record), options.out)
 }
 
-spec fn has_saved_residuals(outcome: Outcome, options: FitOptions) -> Bool {
-  options.residuals is not some(file) or save(residual_file.encode(outcome), file) returned _
+// The option names this destination, or was found to lead to standard output.
+spec fn leads_to(option: cli.File?, to: Destination) -> Bool {
+  option is not none
+    and (to == Destination.of(option)
+      or (to is :standard_output and overlap(Destination.of(option), to) returned :one_stream))
+}
+
+spec fn is_shared(stream: Destination, options: FitOptions) -> Bool {
+  stream is :named(_) and any overlap(first, second) returned found {
+    first == stream and leads_to(options.out, second) and found is :one_stream
+  }
+}
+
+spec fn was_written(text: Str, option: cli.File?) -> Bool {
+  any write(given, to) returned _ { given == text and leads_to(option, to) }
+}
+
+spec fn has_written_residuals(outcome: Outcome, options: FitOptions) -> Bool {
+  options.residuals is none or was_written(residual_file.encode(outcome), options.residuals)
+}
+
+spec fn spares_report(option: cli.File?) -> Bool {
+  option is none
+    or overlap(Destination.of(option), :standard_output) returned :apart
+    or overlap(Destination.of(option), :standard_output) returned :one_stream
 }
 
 // The inputs get the blame exactly if one couldn't be read or would have been overwritten, if
@@ -316,8 +250,7 @@ spec fn is_input_at_fault() -> Bool {
     or read_parameters failed _
     or read_plan failed _
     or io.is_same_file returned true
-    or replaces_report returned true
-    or (outputs_clash returned true and leave_out.fit_the_rest never called)
+    or (overlap returned :one_file and leave_out.fit_the_rest never called)
 }
 
 spec fn was_read(file: cli.File, positions: Stations) -> Bool {
@@ -345,12 +278,11 @@ fn run_fit(source_file: cli.File, target_file: cli.File, options: FitOptions) {
 
   // Nothing is printed, and so nothing is saved, until both outputs are known to spare the report.
   claim before print(_) {
-    replaces_report(options.out) returned false
-      and (options.residuals is not some(file) or replaces_report(file) returned false)
+    spares_report(options.out) and spares_report(options.residuals)
   }
 
   // No file is written until that fit's report has been printed.
-  claim before save_outputs(saved, given) {
+  claim before write_outputs(saved, given) {
     given == options and any leave_out.fit_the_rest(_, plan) returned found {
       saved == found and print(report.of_outcome(found, plan.rejects, options.threshold)) returned _
     }
@@ -365,11 +297,11 @@ fn run_fit(source_file: cli.File, target_file: cli.File, options: FitOptions) {
       }
   }
 
-  claim if succeeds { save_outputs returned _ }
+  claim if succeeds { write_outputs returned _ }
   claim (fails Failure.bad_input(_)) == is_input_at_fault()
   claim leave_out.fit_the_rest.calls.size <= 1
   claim never uses files except [files.read, write]
-  claim never uses write except [print, save_outputs]
+  claim never uses write except [print, write_outputs]
 
   matched = match_by_id(read_stations(source_file), read_stations(target_file))
   plan = read_plan(options, matched.pairs)
@@ -377,9 +309,7 @@ fn run_fit(source_file: cli.File, target_file: cli.File, options: FitOptions) {
   refuse_to_overwrite(target_file, options.out)
   refuse_to_overwrite(source_file, options.residuals, "--residuals")
   refuse_to_overwrite(target_file, options.residuals, "--residuals")
-  refuse_to_replace_report(options.out, "--out")
-  refuse_to_replace_report(options.residuals, "--residuals")
-  if outputs_clash(options.residuals, options.out) { fail Failure.bad_input(clash_message) }
+  refuse_clashes(options)
 
   // This comes before the fit, since mistyped ids are the likeliest reason for too few stations.
   print(report.of_matching(matched))
@@ -390,13 +320,13 @@ fn run_fit(source_file: cli.File, target_file: cli.File, options: FitOptions) {
   }
 
   print(report.of_outcome(outcome, plan.rejects, options.threshold))
-  save_outputs(outcome, options)
+  write_outputs(outcome, options)
 }
 
 fn run_apply(parameters_file: cli.File, stations_file: cli.File, options: ApplyOptions) {
   // It writes the second file's stations, moved by the first file's record.
-  claim before write(text, out) {
-    out == options.out and any read_parameters(first) returned given {
+  claim before write(text, to) {
+    to == Destination.of(options.out) and any read_parameters(first) returned given {
       first == parameters_file and any read_stations(second) returned positions {
         second == stations_file
           and text == coordinate_file.encode(Transform.of(given).apply_to_all(positions))
@@ -415,13 +345,13 @@ fn run_apply(parameters_file: cli.File, stations_file: cli.File, options: ApplyO
   }
 
   if warning_about(record) is some(warning) { io.print_error(warning) }
-  write(coordinate_file.encode(target), options.out)
+  write(coordinate_file.encode(target), Destination.of(options.out))
 }
 
 fn run_convert(file: cli.File, options: ConvertOptions) {
   // It writes the file's record, in the convention that was asked for.
-  claim before write(text, out) {
-    out == options.out and any read_parameters(from) returned given {
+  claim before write(text, to) {
+    to == Destination.of(options.out) and any read_parameters(from) returned given {
       from == file and text == parameter_file.encode(given.in_convention(options.to))
     }
   }
@@ -430,7 +360,7 @@ fn run_convert(file: cli.File, options: ConvertOptions) {
 
   record = read_parameters(file)
   refuse_to_overwrite(file, options.out)
-  write(parameter_file.encode(record.in_convention(options.to)), options.out)
+  write(parameter_file.encode(record.in_convention(options.to)), Destination.of(options.out))
 }
 
 fn run(command: Command) {
