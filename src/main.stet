@@ -2,6 +2,7 @@
 import cli
 import file_details
 import io
+import ./command_line { ApplyOptions, Command, ConvertOptions, FitOptions, help_text }
 import ./datum/parameters { Convention, Parameters }
 import ./datum/stations { Stations }
 import ./datum/transform { Transform }
@@ -16,48 +17,6 @@ import ./formats/coordinate_file
 import ./formats/parameter_file
 import ./formats/report
 import ./formats/residual_file
-
-// Fits, applies and converts seven-parameter datum transformations.
-type Command =
-  // fit the parameters that take the source's stations to the target's
-  | fit(source: cli.File, target: cli.File, FitOptions)
-  // move the stations of a coordinate file to the target datum
-  | apply(parameters: cli.File, coordinates: cli.File, ApplyOptions)
-  // rewrite a parameter file in another convention
-  | convert(parameters: cli.File, ConvertOptions)
-
-type Threshold = Distance where it >= 0
-
-data FitOptions {
-  convention: Convention,       // the convention of the rotations
-  out: cli.File,                // the parameter file to write
-  threshold: Threshold = 0.05,  // flag the residuals that are longer than this
-  check: List<cli.AnyText>,     // keep this station out of the fit, and report its residual
-  reject: List<Bool>,           // leave out one station at a time, until none is flagged
-  residuals: cli.File?,         // save the residuals in this file, as CSV
-}
-
-data ApplyOptions {
-  out: cli.File?,  // the coordinate file to write, in place of standard output
-}
-
-data ConvertOptions {
-  to: Convention,  // the convention to write
-  out: cli.File?,  // the parameter file to write, in place of standard output
-}
-
-Command is cli.Cli
-
-FitOptions is cli.Cli {
-  convention as "--convention"
-  out as "-o --out FILE"
-  threshold as "--threshold METRES"
-  check as "--check ID"
-  residuals as "--residuals FILE"
-}
-
-ApplyOptions is cli.Cli { out as "-o --out FILE" }
-ConvertOptions is cli.Cli { to as "--to", out as "-o --out FILE" }
 
 // No run overwrites an input. Each file that it has read was found not to be the output, and it
 // reads no more once it has begun to write. These cover any command that's added later, too.
@@ -87,15 +46,11 @@ claim never uses io.read except [input.read_file]
 
 fn read_plan(options: FitOptions, pairs: [Pair]) -> Plan {
   claim if succeeds {
-    result.rejects == (options.reject.size == 1)
+    result.rejects == options.rejects()
       and identical(result.checked, leave_out.check_ids(options.check.map(id => id.text()), pairs))
   }
 
-  // `cli` lets a Bool be repeated, even with `reject_repeats`. So the flag is a List of its uses.
-  if options.reject.size > 1 {
-    fail Failure.bad_input("--reject was given twice (see --help)")
-  }
-
+  rejects = options.rejects()
   checked = leave_out.check_ids(options.check.map(id => id.text()), pairs) catch e {
     match e {
       :unmatched(id) => fail Failure.bad_input("--check {id}: that id isn't in both files")
@@ -103,7 +58,7 @@ fn read_plan(options: FitOptions, pairs: [Pair]) -> Plan {
     }
   }
 
-  Plan { checked, rejects: not options.reject.is_empty() }
+  Plan { checked, rejects }
 }
 
 const clash_message = "--out and --residuals name the same file, so it can't write both"
@@ -383,11 +338,6 @@ fn run(command: Command) {
   }
 }
 
-// `cli` says that every List can be repeated, but --reject can't.
-fn help_line(line: Str) -> Text {
-  if line.starts_with("  --reject ") { line.trim_suffix(" (can be repeated)") } else { line }
-}
-
 fn main() -> u8 {
   claim before run(given) { cli.read<Command> returned given }
   claim if run failed _ { result != 0 }
@@ -400,8 +350,7 @@ fn main() -> u8 {
     if e.reason is not :help { return cli.report(e) }
 
     // `cli` could print the help, but wouldn't exit with 3 if it was lost.
-    help = e.help.map(line => "{help_line("{line}")}\n").join("")
-    print(help) catch cause { return report_failure(cause) }
+    print(help_text(e)) catch cause { return report_failure(cause) }
     return 0
   }
 
