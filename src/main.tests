@@ -2,6 +2,8 @@
 import server/scenarios {
   CommandResult, check_all_or_nothing, check_concurrent, run_command, write_file,
 }
+import ./datum/parameters { Parameters }
+import ./formats/parameter_file
 
 // WGS 72 to WGS 84, from EPSG Guidance Note 7-2.
 const position_vector_file = """
