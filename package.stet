@@ -7,8 +7,10 @@ folder src/formats trusted
 
 // All that this program may access. If its code needs more, stet check says what to add.
 limits src/main.stet
-  // A link that's named as an output may lead anywhere, and is followed one step at a time. By the
-  // claims in src/main.stet, the only contents that are read are those of the arguments.
+  // Links to an output may be anywhere, and have to be followed one at a time, as README.md
+  // explains. By the claims in src/main.stet, only the arguments' contents are read.
   may read anything
   may edit $--out, $--residuals
   only src/files/ may use files
+  only src/files/destination may use system.any_path
+  nobody may use other opt-outs

@@ -90,7 +90,8 @@ fn is_descriptor(start: Path) -> Bool {
   false
 }
 
-// Goes just one step, even if that's to another link.
+// Goes just one step, even if that's to another link. The link chooses the path, so this needs the
+// opt-out. Never open the result.
 fn follow_link(link: Path) -> Path {
   var target = system.decode_file_name(file_details.link_target(link))
   if not target.starts_with("/") and link.display().cut_last('/') is (folder, some(_)) {
