@@ -38,16 +38,16 @@ pub fn run_fit(source_file: cli.File, target_file: cli.File, options: FitOptions
 
   // No file is written until that fit's report has been printed.
   claim before write_outputs(saved, given) {
-    given == options and any leave_out.fit_the_rest(_, plan) returned found {
-      saved == found and print(report.of_outcome(found, plan.rejects, options.threshold)) returned _
+    given == options and any leave_out.fit_the_rest(_, _) returned found {
+      saved == found and print(report.of_outcome(found, options.threshold)) returned _
     }
   }
 
   // Apart from that, it writes nothing but the report and a warning, with --residuals or without.
   claim before print(text) {
     any match_by_id(_, _) returned matching { text == report.of_matching(matching) }
-      or any leave_out.fit_the_rest(_, plan) returned found {
-        text == report.of_outcome(found, plan.rejects, options.threshold)
+      or any leave_out.fit_the_rest(_, _) returned found {
+        text == report.of_outcome(found, options.threshold)
           or (warning_about(found.fitted.record) is some(warning) and text == "{warning}\n")
       }
   }
@@ -74,7 +74,7 @@ pub fn run_fit(source_file: cli.File, target_file: cli.File, options: FitOptions
     fail Failure.refused(report.of_refusal(refusal, has_checks: not plan.checked.is_empty()))
   }
 
-  print(report.of_outcome(outcome, plan.rejects, options.threshold))
+  print(report.of_outcome(outcome, options.threshold))
   write_outputs(outcome, options)
 }
 

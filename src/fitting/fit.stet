@@ -105,18 +105,18 @@ pub fn fit(pairs: [Pair], convention: Convention, threshold: Distance) -> Fit {
   }
 
   record = solve(pairs).in_convention(convention)
-  measure(record, pairs, threshold) catch _ {
+  (residuals, rms) = (measure(record, pairs, threshold), rms_of(record, pairs)) catch _ {
     panic("a fit's residuals are as small as its targets")
   }
+
+  Fit { record, residuals, rms }
 }
 
 // Returns the RMS that `fit` would give, without the cost of rounding each residual. Returns none
 // if `fit` would refuse.
 internal fn trial_rms(pairs: [Pair]) -> Distance? {
   record = solve(pairs) catch _ { return none }
-  rms_of(pairs, Transform.of(record)) catch _ {
-    panic("a fit's residuals are as small as its targets")
-  }
+  rms_of(record, pairs) catch _ { panic("a fit's residuals are as small as its targets") }
 }
 
 pub proof fn a_trial_has_the_rms_of_its_fit(
@@ -153,30 +153,35 @@ fn line_of(pairs: [Pair], position: fn(Pair) -> Vector) -> Line? {
 
 // Says how well a record fits some stations, which needn't be those that it was fitted to. The
 // residuals come from the rounded record, since that's what the user will apply.
-internal fn measure(record: Parameters, pairs: [Pair], threshold: Distance) -> Fit {
-  require not pairs.is_empty()
-
-  claim if succeeds {
-    result.record == record and has_residuals_of(result, pairs, threshold)
-  }
+internal fn measure(record: Parameters, pairs: [Pair], threshold: Distance) -> List<Residual> {
+  claim if pairs.is_empty() { succeeds }
+  claim if succeeds { are_residuals_of(result, pairs, record, threshold) }
 
   applied = Transform.of(record)
-  Fit {
-    record,
-    residuals: pairs.map(pair => residual_of(pair, applied, threshold)),
-    rms: rms_of(pairs, applied),
-  }
+  pairs.map(pair => residual_of(pair, applied, threshold))
 }
 
-fn rms_of(pairs: [Pair], applied: Transform) -> Distance {
+// The root mean square of the residuals' lengths, before they're rounded.
+internal fn rms_of(record: Parameters, pairs: [Pair]) -> Distance {
+  require not pairs.is_empty()
+
+  applied = Transform.of(record)
   squares = pairs.sum(pair => (pair.target - applied.apply(pair.source)).length_squared())
   distance((squares / F64(pairs.size)).sqrt())
 }
 
 internal spec fn has_residuals_of(found: Fit, pairs: [Pair], threshold: Distance) -> Bool {
-  found.residuals.size == pairs.size and every i, residual in found.residuals {
-    is_residual_of(residual, pairs[i], found.record, threshold)
-  }
+  are_residuals_of(found.residuals, pairs, found.record, threshold)
+}
+
+internal spec fn are_residuals_of(
+  rows: [Residual],
+  pairs: [Pair],
+  record: Parameters,
+  threshold: Distance,
+) -> Bool {
+  rows.size == pairs.size
+    and every i, row in rows { is_residual_of(row, pairs[i], record, threshold) }
 }
 
 // It's what's left by applying the record, and is flagged exactly if that's past the threshold.

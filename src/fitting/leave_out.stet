@@ -3,7 +3,7 @@ pub module
 
 import unicode
 import ../datum/parameters { Convention, Parameters }
-import ./fit { Distance, Fit, Residual, fit, has_residuals_of, is_residual_of, measure }
+import ./fit { Distance, Fit, Residual, are_residuals_of, fit, is_residual_of, measure, rms_of }
 import ./matching { Pair }
 import ./rejection { Cleaned, fit_without_outliers, without }
 
@@ -39,8 +39,14 @@ pub fn check_ids(typed: [Text], pairs: [Pair]) -> Set<Text> {
 // What to leave out: the check stations with these ids, and outliers if `rejects`.
 pub data Plan { checked: Set<Text>, rejects: Bool }
 
-// `rejected` and `checks` are the fitted record against those stations, if there are any.
-pub data Outcome { fitted: Fit, rejected: Fit?, checks: Fit? }
+// Every residual is from the fitted record.
+pub data Outcome {
+  fitted: Fit,
+  was_rejection_asked: Bool,
+  rejected: List<Residual>,  // in the order of rejection
+  checks: List<Residual>,    // in the source's order
+  check_rms: Distance?,      // none if there are no checks to take the mean of
+}
 
 pub fn fit_the_rest(
   take pairs: List<Pair>,
@@ -64,20 +70,30 @@ pub fn fit_the_rest(
     every row in result.fitted.residuals { not row.is_outlier and row.length <= threshold }
   }
 
-  claim if succeeds and not plan.rejects { result.rejected is none }
+  claim if succeeds and not plan.rejects { result.rejected.is_empty() }
+  claim if succeeds { result.was_rejection_asked == plan.rejects }
 
   // Each station is in exactly one table, and no other id is in any.
   claim if succeeds {
     every id: Text {
-      row_count(result.fitted, id) + row_count(result.rejected, id) + row_count(result.checks, id)
+      row_count(result.fitted.residuals, id)
+          + row_count(result.rejected, id)
+          + row_count(result.checks, id)
         == Int(pairs.any(pair => pair.id == id))
     }
   }
 
   // The last table has just the check stations, in order, with what the fitted record leaves.
   claim if succeeds {
-    is_table_of(result.checks, checks_among(pairs, plan.checked), result.fitted.record, threshold)
+    are_residuals_of(
+      result.checks,
+      checks_among(pairs, plan.checked),
+      result.fitted.record,
+      threshold,
+    )
   }
+
+  claim if succeeds { (result.check_rms is none) == result.checks.is_empty() }
 
   // A rejected station's residual comes from the fitted record too.
   claim if succeeds {
@@ -109,16 +125,23 @@ pub fn fit_the_rest(
   record = fitted.record
   outcome = Outcome {
     fitted,
-    rejected: measure_any(record, rejected, threshold),
-    checks: measure_any(record, check_pairs, threshold),
+    was_rejection_asked: plan.rejects,
+    rejected: measure(record, rejected, threshold),
+    checks: measure(record, check_pairs, threshold),
+    check_rms: if check_pairs.is_empty() { none } else { rms_of(record, check_pairs) },
   }
 
+  proof same_ids(outcome.rejected, rejected)
+  proof same_ids(outcome.checks, check_pairs)
   proof same_stations_stay(old pairs, plan.checked, rejected, outcome.rejected)
   proof counts_add_up(old pairs, plan.checked, kept, rejected)
   proof rejected_are_stations(old pairs, plan.checked, kept, rejected)
   proof rows_are_from(outcome.rejected, rejected, old pairs, record, threshold)
   prove identical(kept, not_left_out(old pairs, plan.checked, outcome.rejected))
-  prove every id: Text { row_count(outcome.fitted, id) == id_count(kept, id) }
+  prove every id: Text {
+    row_count(outcome.fitted.residuals, id) == id_count(kept, id)
+  }
+
   prove every id: Text { row_count(outcome.rejected, id) == id_count(rejected, id) }
   prove every id: Text {
     row_count(outcome.checks, id) == id_count(checks_among(old pairs, plan.checked), id)
@@ -137,16 +160,6 @@ fn split_off_checks(edit pairs: List<Pair>, checked: Set<Text>) -> List<Pair> {
   check_pairs
 }
 
-fn measure_any(record: Parameters, pairs: [Pair], threshold: Distance) -> Fit? {
-  claim if pairs.is_empty() { succeeds }
-  claim if succeeds { is_table_of(result, pairs, record, threshold) }
-  claim if succeeds {
-    every id: Text { row_count(result, id) == id_count(pairs, id) }
-  }
-
-  if pairs.is_empty() { none } else { measure(record, pairs, threshold) }
-}
-
 spec fn checks_among(pairs: [Pair], checked: Set<Text>) -> [Pair] {
   pairs.filter(pair => checked.has(pair.id))
 }
@@ -155,24 +168,21 @@ spec fn not_checks(pairs: [Pair], checked: Set<Text>) -> [Pair] {
   pairs.filter(pair => not checked.has(pair.id))
 }
 
-spec fn not_left_out(pairs: [Pair], checked: Set<Text>, rejected: Fit?) -> [Pair] {
+spec fn not_left_out(pairs: [Pair], checked: Set<Text>, rejected: [Residual]) -> [Pair] {
   pairs.filter(pair => not checked.has(pair.id) and row_count(rejected, pair.id) == 0)
 }
 
 spec fn id_count(pairs: [Pair], id: Text) -> Int { pairs.count(pair => pair.id == id) }
 
-spec fn row_count(table: Fit?, id: Text) -> Int {
-  if table is some(found) { found.residuals.count(row => row.id == id) } else { 0 }
-}
+spec fn row_count(rows: [Residual], id: Text) -> Int { rows.count(row => row.id == id) }
 
-spec fn is_table_of(table: Fit?, pairs: [Pair], record: Parameters, threshold: Distance) -> Bool {
-  found = table else return pairs.is_empty()
-  found.record == record and has_residuals_of(found, pairs, threshold)
-}
-
-spec fn has_rows_from(table: Fit?, pairs: [Pair], record: Parameters, threshold: Distance) -> Bool {
-  found = table else return true
-  every row in found.residuals {
+spec fn has_rows_from(
+  rows: [Residual],
+  pairs: [Pair],
+  record: Parameters,
+  threshold: Distance,
+) -> Bool {
+  every row in rows {
     any pair in pairs { is_residual_of(row, pair, record, threshold) }
   }
 }
@@ -180,16 +190,13 @@ spec fn has_rows_from(table: Fit?, pairs: [Pair], record: Parameters, threshold:
 proof fn same_ids(rows: [Residual], pairs: [Pair]) {
   require rows.size == pairs.size, every i, row in rows { row.id == pairs[i].id }
 
-  claim every id: Text { rows.count(row => row.id == id) == id_count(pairs, id) }
+  claim every id: Text { row_count(rows, id) == id_count(pairs, id) }
 }
 
-proof fn same_stations_stay(pairs: [Pair], checked: Set<Text>, rejected: [Pair], table: Fit?) {
-  require every id: Text { row_count(table, id) == id_count(rejected, id) }
+proof fn same_stations_stay(pairs: [Pair], checked: Set<Text>, rejected: [Pair], rows: [Residual]) {
+  require every id: Text { row_count(rows, id) == id_count(rejected, id) }
 
-  claim identical(
-    not_left_out(pairs, checked, table),
-    without(not_checks(pairs, checked), rejected),
-  )
+  claim identical(not_left_out(pairs, checked, rows), without(not_checks(pairs, checked), rejected))
 }
 
 proof fn counts_add_up(pairs: [Pair], checked: Set<Text>, kept: [Pair], rejected: [Pair]) {
@@ -211,16 +218,16 @@ proof fn rejected_are_stations(pairs: [Pair], checked: Set<Text>, kept: [Pair], 
 }
 
 proof fn rows_are_from(
-  table: Fit?,
+  rows: [Residual],
   part: [Pair],
   pairs: [Pair],
   record: Parameters,
   threshold: Distance,
 ) {
-  require is_table_of(table, part, record, threshold)
+  require are_residuals_of(rows, part, record, threshold)
   require every pair in part {
     any other in pairs { identical(other, pair) }
   }
 
-  claim has_rows_from(table, pairs, record, threshold)
+  claim has_rows_from(rows, pairs, record, threshold)
 }

@@ -6,6 +6,8 @@ fn named(ids: [Str]) -> List<Pair> {
   ids.map(id => Pair { id, source: Vector.zero(), target: Vector.zero() })
 }
 
+fn ids_of(rows: [Residual]) -> List<Text> { rows.map(row => row.id) }
+
 test "a check id is compared exactly, apart from the spaces around it" {
   pairs = named(["A", "b", "01", "Old Mill"])
   expect check_ids([" Old Mill\t", "A"], pairs) == Set.of(["A", "Old Mill"])
@@ -35,7 +37,7 @@ test "where a check station is makes no difference to the fit" (
   plan = Plan { checked: Set.of(["K"]), rejects: each(false, true) }
   outcome = fit_the_rest(pairs, plan, :position_vector, 0.05)
   expect outcome.fitted == fit(kept, :position_vector, 0.05)
-  expect outcome.checks is some(checks) and checks.residuals.map(row => row.id) == ["K"]
+  expect ids_of(outcome.checks) == ["K"]
 }
 
 // Stations on a small grid, so that lines, ties and shared spots are common.
@@ -79,10 +81,6 @@ fn model(first: [Pair], convention: Convention, threshold: Distance) -> (Fit, Li
     ranked.sort()
     rejected.push(ranked[0].2.utf8_lossy())
   }
-}
-
-fn ids_of(table: Fit?) -> List<Text> {
-  if table is some(found) { found.residuals.map(row => row.id) } else { [] }
 }
 
 fn expect_as_modelled(network: [Drawn], convention: Convention, threshold_steps: u8) {

@@ -36,19 +36,15 @@ fn id_list(title: Str, ids: [Text]) -> Text {
   text
 }
 
-pub fn of_outcome(outcome: Outcome, rejects: Bool, threshold: Distance) -> Text {
+pub fn of_outcome(outcome: Outcome, threshold: Distance) -> Text {
   var text = of_fit(outcome.fitted, threshold)
-  if outcome.rejected is some(rejected) {
-    text.add("\nRejected stations: {rejected.residuals.size}\n")
-    text.add(residual_table(rejected.residuals))
-  } else if rejects {
-    text.add("\nRejected stations: 0\n")
-  }
+  if outcome.was_rejection_asked { text.add("\nRejected stations: {outcome.rejected.size}\n") }
+  if not outcome.rejected.is_empty() { text.add(residual_table(outcome.rejected)) }
 
-  if outcome.checks is some(checks) {
-    text.add("\nCheck stations: {checks.residuals.size}\n")
-    text.add(residual_table(checks.residuals))
-    text.add("RMS of the check stations: {checks.rms} m\n")
+  if outcome.check_rms is some(rms) {
+    text.add("\nCheck stations: {outcome.checks.size}\n")
+    text.add(residual_table(outcome.checks))
+    text.add("RMS of the check stations: {rms} m\n")
   }
 
   text

@@ -2,7 +2,7 @@
 pub module
 
 import csv
-import ../fitting/fit { Fit, Residual }
+import ../fitting/fit { Residual }
 import ../fitting/leave_out { Outcome }
 
 pub fn encode(outcome: Outcome) -> Text {
@@ -10,14 +10,14 @@ pub fn encode(outcome: Outcome) -> Text {
   claim result.bytes
     == line_of(["id", "use", "dx", "dy", "dz", "length", "outlier"])
       + lines_of(outcome.fitted.residuals, "fit")
-      + lines_if_any(outcome.rejected, "rejected")
-      + lines_if_any(outcome.checks, "check")
+      + lines_of(outcome.rejected, "rejected")
+      + lines_of(outcome.checks, "check")
 
   var out = csv.Writer.for_programs(',', line_ending: :lf)
   out.write_row(["id", "use", "dx", "dy", "dz", "length", "outlier"])
   write_table(edit out, outcome.fitted.residuals, "fit")
-  if outcome.rejected is some(rejected) { write_table(edit out, rejected.residuals, "rejected") }
-  if outcome.checks is some(checks) { write_table(edit out, checks.residuals, "check") }
+  write_table(edit out, outcome.rejected, "rejected")
+  write_table(edit out, outcome.checks, "check")
   out.take_text()
 }
 
@@ -51,8 +51,4 @@ spec fn lines_of(residuals: [Residual], use: Str) -> [u8] {
     flag = if row.is_outlier { "yes" } else { "no" }
     line_of([row.id, use, "{row.x}", "{row.y}", "{row.z}", "{row.length}", flag])
   })
-}
-
-spec fn lines_if_any(table: Fit?, use: Str) -> [u8] {
-  if table is some(found) { lines_of(found.residuals, use) } else { [] }
 }

@@ -5,9 +5,12 @@ import ../fitting/fit { Distance, Fit }
 import ./coordinate_file
 import ./report
 
-// Returns none if there are no residuals, as an outcome does.
-fn table_of(residuals: [Residual]) -> Fit? {
-  if residuals.is_empty() { return none }
+fn outcome_of(
+  fitted: [Residual],
+  rejected: [Residual],
+  checks: [Residual],
+  rejects: Bool = true,
+) -> Outcome {
   record = Parameters {
     convention: :position_vector,
     shift: Shift { x: 0, y: 0, z: 0 },
@@ -15,14 +18,12 @@ fn table_of(residuals: [Residual]) -> Fit? {
     scale: 0,
   }
 
-  Fit { record, residuals, rms: 0 }
-}
-
-fn outcome_of(fitted: [Residual], rejected: [Residual], checks: [Residual]) -> Outcome {
   Outcome {
-    fitted: table_of(fitted) else panic("a fit has stations"),
-    rejected: table_of(rejected),
-    checks: table_of(checks),
+    fitted: Fit { record, residuals: fitted, rms: 0 },
+    was_rejection_asked: rejects or not rejected.is_empty(),
+    rejected,
+    checks,
+    check_rms: if checks.is_empty() { none } else { 0 },
   }
 }
 
@@ -108,7 +109,7 @@ test "the file reads back as the rows of the printed report" (
     [first.residual()] + others.map(row => row.residual()),
     rejected.map(row => row.residual()),
     checks.map(row => row.residual()),
+    rejects,
   )
-  expect csv.rows(encode(outcome), ',')[1..]
-    == copied_from(report.of_outcome(outcome, rejects, 0.05))
+  expect csv.rows(encode(outcome), ',')[1..] == copied_from(report.of_outcome(outcome, 0.05))
 }
