@@ -2,7 +2,7 @@
 import cli
 import ./datum/parameters { Convention }
 import ./failure { Failure }
-import ./fitting/fit { Distance }
+import ./fitting/residuals { Distance }
 
 // Fits, applies and converts seven-parameter datum transformations.
 pub type Command =

@@ -1,4 +1,4 @@
-// Fits a parameter record to paired stations, and works out their residuals.
+// Fits a parameter record to paired stations.
 pub module
 
 import ../datum/parameters { Convention, Parameters, Shift }
@@ -7,55 +7,8 @@ import ../datum/transform { Transform }
 import ./horn
 import ./line { is_on_one_line }
 import ./matching { Pair }
-
-// The ids of the stations at a line's ends, in the source's order, and the distance between them.
-pub data Line { from: Text, to: Text, metres: Int }
-
-pub type Refusal =
-  | too_few_stations
-  | source_on_one_line(Line)
-  | target_on_one_line(Line)
-  | out_of_range
-  | residual_too_long
-  | too_many_outliers
-  | worst_is_needed(id: Text)
-
-pub fn Refusal.message(self) -> Text {
-  match self {
-    :too_few_stations => "the fit needs at least 3 stations that are in both files"
-    :source_on_one_line(found) => found.message("source")
-    :target_on_one_line(found) => found.message("target")
-    :out_of_range =>
-      "the two files are so unlike that a parameter file can't hold their scale or shift"
-    :residual_too_long => "a station that was left out has a residual that's too long to report"
-    :too_many_outliers => "there are too many outliers to reject, so try a larger --threshold, or a run without --reject"
-    :worst_is_needed(id) => "{id} has the longest residual, but the fit can't do without it, "
-      + "so look into its coordinates, or add stations near it"
-  }
-}
-
-fn Line.message(self, file: Str) -> Text {
-  "the shared stations are all on one line in the {file} file, "
-    + "from {@from} to {@to}, {@metres} m apart"
-}
-
-// Whether it's about the number or the layout of the stations that were given to the fit.
-pub fn Refusal.is_about_layout(self) -> Bool {
-  self is :too_few_stations | :source_on_one_line(_) | :target_on_one_line(_)
-}
-
-// Metres, rounded as they're reported, so that a flag always agrees with the number beside it.
-pub type Distance = Decimal(4)
-
-// A station's target position, less its transformed source position.
-pub data Residual {
-  id: Text,
-  x: Distance,
-  y: Distance,
-  z: Distance,
-  length: Distance,
-  is_outlier: Bool,
-}
+import ./refusal { Line, Refusal }
+import ./residuals { Distance, Residual, are_residuals_of, measure, rms_of }
 
 // `rms` is the root mean square of the residuals' lengths.
 pub data Fit { record: Parameters, residuals: List<Residual>, rms: Distance }
@@ -86,23 +39,8 @@ pub fn fit(pairs: [Pair], convention: Convention, threshold: Distance) -> Fit {
 
   claim if fails Refusal.out_of_range { nearest_record(horn.solve(pairs)) is none }
 
-  // Each station has its residual, and is flagged exactly if that's past the threshold.
-  claim if succeeds {
-    result.residuals.size == pairs.size and every i, residual in result.residuals {
-      residual.id == pairs[i].id and residual.is_outlier == (residual.length > threshold)
-    }
-  }
-
-  // The residuals are what's left by applying the record that's returned.
-  claim if succeeds {
-    every i, residual in result.residuals {
-      miss = pairs[i].target - Transform.of(result.record).apply(pairs[i].source)
-      is_rounded(residual.x, miss.x)
-        and is_rounded(residual.y, miss.y)
-        and is_rounded(residual.z, miss.z)
-        and is_rounded(residual.length, miss.length())
-    }
-  }
+  // Each station has the residual that the returned record leaves, with its flag.
+  claim if succeeds { has_residuals_of(result, pairs, threshold) }
 
   record = solve(pairs).in_convention(convention)
   (residuals, rms) = (measure(record, pairs, threshold), rms_of(record, pairs)) catch _ {
@@ -151,57 +89,8 @@ fn line_of(pairs: [Pair], position: fn(Pair) -> Vector) -> Line? {
   }
 }
 
-// Says how well a record fits some stations, which needn't be those that it was fitted to. The
-// residuals come from the rounded record, since that's what the user will apply.
-internal fn measure(record: Parameters, pairs: [Pair], threshold: Distance) -> List<Residual> {
-  claim if pairs.is_empty() { succeeds }
-  claim if succeeds { are_residuals_of(result, pairs, record, threshold) }
-
-  applied = Transform.of(record)
-  pairs.map(pair => residual_of(pair, applied, threshold))
-}
-
-// The root mean square of the residuals' lengths, before they're rounded.
-internal fn rms_of(record: Parameters, pairs: [Pair]) -> Distance {
-  require not pairs.is_empty()
-
-  applied = Transform.of(record)
-  squares = pairs.sum(pair => (pair.target - applied.apply(pair.source)).length_squared())
-  distance((squares / F64(pairs.size)).sqrt())
-}
-
 internal spec fn has_residuals_of(found: Fit, pairs: [Pair], threshold: Distance) -> Bool {
   are_residuals_of(found.residuals, pairs, found.record, threshold)
-}
-
-internal spec fn are_residuals_of(
-  rows: [Residual],
-  pairs: [Pair],
-  record: Parameters,
-  threshold: Distance,
-) -> Bool {
-  rows.size == pairs.size
-    and every i, row in rows { is_residual_of(row, pairs[i], record, threshold) }
-}
-
-// It's what's left by applying the record, and is flagged exactly if that's past the threshold.
-internal spec fn is_residual_of(
-  residual: Residual,
-  pair: Pair,
-  record: Parameters,
-  threshold: Distance,
-) -> Bool {
-  miss = pair.target - Transform.of(record).apply(pair.source)
-  residual.id == pair.id
-    and is_rounded(residual.x, miss.x)
-    and is_rounded(residual.y, miss.y)
-    and is_rounded(residual.z, miss.z)
-    and is_rounded(residual.length, miss.length())
-    and residual.is_outlier == (residual.length > threshold)
-}
-
-spec fn is_rounded(reported: Distance, metres: F64) -> Bool {
-  Distance.from_float(metres, :half_even) == reported
 }
 
 // Rounding the scale moves the earth's surface by up to 3 mm. So the shift is worked out last, from
@@ -216,21 +105,4 @@ fn nearest_record(solution: horn.Solution) -> Parameters? {
 
   shift = solution.target_centre - Transform.of(unshifted).apply(solution.source_centre)
   Parameters { ..unshifted, shift: try transform.nearest_shift(shift) }
-}
-
-fn residual_of(pair: Pair, applied: Transform, threshold: Distance) -> Residual {
-  miss = pair.target - applied.apply(pair.source)
-  length = distance(miss.length())
-  Residual {
-    id: pair.id,
-    x: distance(miss.x),
-    y: distance(miss.y),
-    z: distance(miss.z),
-    length,
-    is_outlier: length > threshold,
-  }
-}
-
-fn distance(metres: F64) -> Distance {
-  Distance.from_float(metres, :half_even) else fail Refusal.residual_too_long
 }

@@ -3,9 +3,10 @@ pub module
 
 import unicode
 import ../datum/parameters { Convention, Parameters }
-import ./fit { Distance, Fit, Residual, are_residuals_of, fit, is_residual_of, measure, rms_of }
+import ./fit { Fit, fit }
 import ./matching { Pair }
 import ./rejection { Cleaned, fit_without_outliers, without }
+import ./residuals { Distance, Residual, are_residuals_of, is_residual_of, measure, rms_of }
 
 pub type BadCheck = unmatched(Text) | repeated(Text)
 

@@ -1,6 +1,6 @@
 import vectors { vec3 }
 import ../datum/stations { Vector }
-import ./fit { Refusal }
+import ./refusal { Refusal }
 
 fn named(ids: [Str]) -> List<Pair> {
   ids.map(id => Pair { id, source: Vector.zero(), target: Vector.zero() })

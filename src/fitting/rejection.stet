@@ -1,7 +1,9 @@
 // Takes stations out of a fit, one at a time, until none is flagged.
 import ../datum/parameters { Convention }
-import ./fit { Distance, Fit, Refusal, fit, has_residuals_of, trial_rms }
+import ./fit { Fit, fit, has_residuals_of, trial_rms }
 import ./matching { Pair }
+import ./refusal { Refusal }
+import ./residuals { Distance }
 
 const min_stations_left = 4
 

@@ -4,9 +4,11 @@ pub module
 import unicode
 import ../datum/parameters { Parameters }
 import ../datum/transform { small_angle_error }
-import ../fitting/fit { Distance, Fit, Refusal, Residual }
+import ../fitting/fit { Fit }
 import ../fitting/leave_out { Outcome }
 import ../fitting/matching { Matching }
+import ../fitting/refusal { Refusal }
+import ../fitting/residuals { Distance, Residual }
 
 type Arcseconds = Decimal(6)
 type PartsPerMillion = Decimal(3)

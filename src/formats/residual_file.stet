@@ -2,8 +2,8 @@
 pub module
 
 import csv
-import ../fitting/fit { Residual }
 import ../fitting/leave_out { Outcome }
+import ../fitting/residuals { Residual }
 
 pub fn encode(outcome: Outcome) -> Text {
   // Below the header is a line for each row of each table, in order, and nothing else.

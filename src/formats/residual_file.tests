@@ -1,7 +1,8 @@
 import vectors { vec3 }
 import ../datum/parameters { Parameters, Rotation, Shift }
 import ../datum/stations { Stations }
-import ../fitting/fit { Distance, Fit }
+import ../fitting/fit { Fit }
+import ../fitting/residuals { Distance }
 import ./coordinate_file
 import ./report
 
