@@ -2,12 +2,11 @@
 pub module
 
 import ../datum/parameters { Convention, Parameters, Shift }
-import ../datum/stations { Vector }
 import ../datum/transform { Transform }
 import ./horn
-import ./line { is_on_one_line }
+import ./line { is_on_one_line, line_through }
 import ./matching { Pair }
-import ./refusal { Line, Refusal }
+import ./refusal { Refusal }
 import ./residuals { Distance, Residual, are_residuals_of, measure, rms_of }
 
 // `rms` is the root mean square of the residuals' lengths.
@@ -69,24 +68,15 @@ pub proof fn a_trial_has_the_rms_of_its_fit(
 // The record is in the position-vector convention.
 fn solve(pairs: [Pair]) -> Parameters {
   if pairs.size < 3 { fail Refusal.too_few_stations }
-  if line_of(pairs, pair => pair.source) is some(found) { fail Refusal.source_on_one_line(found) }
-  if line_of(pairs, pair => pair.target) is some(found) { fail Refusal.target_on_one_line(found) }
-  nearest_record(horn.solve(pairs)) else fail Refusal.out_of_range
-}
-
-// Returns none unless the stations' positions in one file are all on one line.
-fn line_of(pairs: [Pair], position: fn(Pair) -> Vector) -> Line? {
-  positions = pairs.map(position)
-  if not is_on_one_line(positions) { return none }
-
-  (start, end) = line.ends(positions)
-  start_at = positions.find(start) else panic("an end is a station")
-  end_at = positions.find(end) else panic("an end is a station")
-  Line {
-    from: pairs[min(start_at, end_at)].id,
-    to: pairs[max(start_at, end_at)].id,
-    metres: (end - start).length().round().to_int() else panic("coordinates are in range"),
+  if line_through(pairs, pair => pair.source) is some(found) {
+    fail Refusal.source_on_one_line(found)
   }
+
+  if line_through(pairs, pair => pair.target) is some(found) {
+    fail Refusal.target_on_one_line(found)
+  }
+
+  nearest_record(horn.solve(pairs)) else fail Refusal.out_of_range
 }
 
 internal spec fn has_residuals_of(found: Fit, pairs: [Pair], threshold: Distance) -> Bool {

@@ -1,6 +1,8 @@
 import math { pi }
 import vectors { vec3 }
 import ../datum/parameters { Rotation }
+import ../datum/stations { Vector }
+import ./line { Line }
 
 // Five stations across Great Britain.
 pub const network: List<Vector> = [
@@ -136,9 +138,9 @@ test "stations on one line are refused, in either file" {
   expect fit(swapped, :position_vector, 0) fails :source_on_one_line(_)
 }
 
-fn refusal_message(pairs: [Pair]) -> Text {
-  _ = fit(pairs, :position_vector, 0) catch refusal { return refusal.message() }
-  "it wasn't refused"
+fn refusal_of(pairs: [Pair]) -> Refusal? {
+  _ = fit(pairs, :position_vector, 0) catch refusal { return refusal }
+  none
 }
 
 // There are few enough of these that stations often share an end, or are all at one point.
@@ -164,13 +166,19 @@ test "a refusal for one line names the first station at each end, and how far ap
   low = steps.find_min_by(n => n) else panic("there are three")
   high = steps.find_min_by(n => -n) else panic("there are three")
   metres = stride.length() * F64(steps[high] - steps[low])
-  ends = "from {pairs[min(low, high)].id} to {pairs[max(low, high)].id}"
+  (from, to) = (pairs[min(low, high)].id, pairs[max(low, high)].id)
 
   // A float holds these coordinates to a nanometre, so a length that near a half may go either way.
-  expect [metres - 1e-8, metres + 1e-8].any(
-    length => refusal_message(pairs)
-      == "the shared stations are all on one line in the {file} file, {ends}, {length.round()} m apart"
-  )
+  expect [metres - 1e-8, metres + 1e-8].any(length => {
+    ends = Line { from, to, metres: length.round().to_int() else panic("it's short") }
+    expected: Refusal = if file == "source" {
+      :source_on_one_line(ends)
+    } else {
+      :target_on_one_line(ends)
+    }
+
+    refusal_of(pairs) == expected
+  })
 }
 
 test "stations at 0 and at -0 share an end" {

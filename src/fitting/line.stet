@@ -1,11 +1,32 @@
 // Tells whether stations are all on one line, in which case any rotation about it fits them.
+pub module
+
 import ../datum/stations { Vector }
+import ./matching { Pair }
 
 // Rounding to the centimetre can leave a point of a line 1.8 cm from the line through two others.
 const tolerance_metres = 0.02
 
 // A long network that's narrower than this share of its length counts as a line too.
 const tolerance_per_metre = 1e-4
+
+// The ids of the stations at a line's ends, in the source's order, and the distance between them.
+pub data Line { from: Text, to: Text, metres: Int }
+
+// Returns none unless the stations' positions in one file are all on one line.
+internal fn line_through(pairs: [Pair], position: fn(Pair) -> Vector) -> Line? {
+  positions = pairs.map(position)
+  if not is_on_one_line(positions) { return none }
+
+  (start, end) = ends(positions)
+  start_at = positions.find(start) else panic("an end is a station")
+  end_at = positions.find(end) else panic("an end is a station")
+  Line {
+    from: pairs[min(start_at, end_at)].id,
+    to: pairs[max(start_at, end_at)].id,
+    metres: (end - start).length().round().to_int() else panic("coordinates are in range"),
+  }
+}
 
 internal fn is_on_one_line(positions: [Vector]) -> Bool {
   // Either verdict is about the line through two stations at the ends.
@@ -31,7 +52,7 @@ internal fn is_on_one_line(positions: [Vector]) -> Bool {
 
 // The station that's farthest from any other is at an end. The search starts from the outermost
 // one, and not from the first that's listed, so that the order doesn't matter.
-internal fn ends(positions: [Vector]) -> (Vector, Vector) {
+fn ends(positions: [Vector]) -> (Vector, Vector) {
   start = farthest(positions, farthest(positions, Vector.zero()))
   (start, farthest(positions, start))
 }

@@ -6,6 +6,7 @@ import ../datum/parameters { Parameters }
 import ../datum/transform { small_angle_error }
 import ../fitting/fit { Fit }
 import ../fitting/leave_out { Outcome }
+import ../fitting/line { Line }
 import ../fitting/matching { Matching }
 import ../fitting/refusal { Refusal }
 import ../fitting/residuals { Distance, Residual }
@@ -63,11 +64,24 @@ fn of_fit(fitted: Fit, threshold: Distance) -> Text {
 }
 
 pub fn of_refusal(refusal: Refusal, has_checks: Bool) -> Text {
-  if has_checks and refusal.is_about_layout() {
-    return "{refusal.message()} (check stations weren't counted)"
+  uncounted = if has_checks { " (check stations weren't counted)" } else { "" }
+  match refusal {
+    :too_few_stations => "the fit needs at least 3 stations that are in both files{uncounted}"
+    :source_on_one_line(line) => of_line(line, "source") + uncounted
+    :target_on_one_line(line) => of_line(line, "target") + uncounted
+    :out_of_range =>
+      "the two files are so unlike that a parameter file can't hold their scale or shift"
+    :residual_too_long => "a station that was left out has a residual that's too long to report"
+    :too_many_outliers => "there are too many outliers to reject, "
+      + "so try a larger --threshold, or a run without --reject"
+    :worst_is_needed(id) => "{id} has the longest residual, but the fit can't do without it, "
+      + "so look into its coordinates, or add stations near it"
   }
+}
 
-  refusal.message()
+fn of_line(line: Line, file: Str) -> Text {
+  "the shared stations are all on one line in the {file} file, "
+    + "from {line.from} to {line.to}, {line.metres} m apart"
 }
 
 // Returns none unless other software may get coordinates that differ by a millimetre or more.

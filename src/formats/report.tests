@@ -44,6 +44,14 @@ test "each station has a row with its own numbers, whose size doesn't grow with 
   }
 }
 
+test "a refusal for one line gives its file, its ends and their distance" (line: Line) {
+  (file, refusal): (Str, Refusal) =
+    each(("source", :source_on_one_line(line)), ("target", :target_on_one_line(line)))
+  expect of_refusal(refusal, has_checks: false)
+    == "the shared stations are all on one line in the {file} file, "
+      + "from {line.from} to {line.to}, {line.metres} m apart"
+}
+
 fn warning_for(rotation: Rotation) -> Text? {
   large_rotation_warning(Parameters {
     convention: :position_vector,
