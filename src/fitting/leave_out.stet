@@ -5,7 +5,7 @@ import unicode
 import ../datum/parameters { Convention, Parameters }
 import ./fit { Fit, fit }
 import ./matching { Pair }
-import ./rejection { Cleaned, fit_without_outliers, without }
+import ./rejection { Cleaned, fit_without_outliers, not_rejected }
 import ./residuals { Distance, Residual, are_residuals_of, is_residual_of, measure, rms_of }
 
 pub type BadCheck = unmatched(Text) | repeated(Text)
@@ -118,7 +118,7 @@ pub fn fit_the_rest(
   }
 
   Cleaned { fitted, rejected } = take cleaned
-  spec kept = without(pairs, rejected)
+  spec kept = not_rejected(pairs, rejected)
   prove if not plan.rejects { identical(kept, pairs[..]) }
   prove fit(kept, convention, threshold) returns fitted
   prove is_permutation(kept + rejected, pairs)
@@ -197,7 +197,10 @@ proof fn same_ids(rows: [Residual], pairs: [Pair]) {
 proof fn same_stations_stay(pairs: [Pair], checked: Set<Text>, rejected: [Pair], rows: [Residual]) {
   require every id: Text { row_count(rows, id) == id_count(rejected, id) }
 
-  claim identical(not_left_out(pairs, checked, rows), without(not_checks(pairs, checked), rejected))
+  claim identical(
+    not_left_out(pairs, checked, rows),
+    not_rejected(not_checks(pairs, checked), rejected),
+  )
 }
 
 proof fn counts_add_up(pairs: [Pair], checked: Set<Text>, kept: [Pair], rejected: [Pair]) {

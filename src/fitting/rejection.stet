@@ -19,8 +19,8 @@ internal fn fit_without_outliers(
 
   // The result is the plain fit of the stations that weren't rejected, and flags none of them.
   claim if succeeds {
-    fit(without(pairs, result.rejected), convention, threshold) returns result.fitted
-      and has_residuals_of(result.fitted, without(pairs, result.rejected), threshold)
+    fit(not_rejected(pairs, result.rejected), convention, threshold) returns result.fitted
+      and has_residuals_of(result.fitted, not_rejected(pairs, result.rejected), threshold)
   }
 
   claim if succeeds {
@@ -29,7 +29,7 @@ internal fn fit_without_outliers(
 
   // No station is lost or rejected twice, and enough of them are left.
   claim if succeeds {
-    is_permutation(without(pairs, result.rejected) + result.rejected, pairs)
+    is_permutation(not_rejected(pairs, result.rejected) + result.rejected, pairs)
   }
 
   claim if succeeds {
@@ -40,7 +40,7 @@ internal fn fit_without_outliers(
   // Nothing was rejected while a station that the fit can't do without had the longest residual.
   claim if succeeds {
     every count in 0..result.rejected.size {
-      can_spare_the_worst(without(pairs, result.rejected[..count]), convention, threshold)
+      can_spare_the_worst(not_rejected(pairs, result.rejected[..count]), convention, threshold)
     }
   }
 
@@ -56,11 +56,11 @@ internal fn fit_without_outliers(
     invariant rejected.is_empty()
       or (fit(pairs, convention, threshold) returns first
         and first.residuals.any(row => row.is_outlier))
-    invariant identical(kept[..], without(pairs, rejected))
+    invariant identical(kept[..], not_rejected(pairs, rejected))
     invariant is_permutation(kept + rejected, pairs)
     invariant rejected.is_empty() or (kept.size >= 4 and 2 * kept.size > pairs.size)
     invariant every count in 0..rejected.size {
-      can_spare_the_worst(without(pairs, rejected[..count]), convention, threshold)
+      can_spare_the_worst(not_rejected(pairs, rejected[..count]), convention, threshold)
     }
 
     fitted = fit(kept, convention, threshold)
@@ -125,26 +125,26 @@ spec fn is_longest(found: Fit, at: Int) -> Bool {
     and every row in found.residuals { row.length <= found.residuals[at].length }
 }
 
-internal spec fn without(pairs: [Pair], rejected: [Pair]) -> [Pair] {
+internal spec fn not_rejected(pairs: [Pair], rejected: [Pair]) -> [Pair] {
   pairs.filter(pair => not rejected.any(other => other.id == pair.id))
 }
 
 proof fn reject_one(pairs: [Pair], rejected: [Pair], at: Int) {
-  require 0 <= at < without(pairs, rejected).size
-  require without(pairs, rejected).all_distinct(pair => pair.id)
+  require 0 <= at < not_rejected(pairs, rejected).size
+  require not_rejected(pairs, rejected).all_distinct(pair => pair.id)
 
   claim identical(
-    without(pairs, rejected + [without(pairs, rejected)[at]]),
-    without(pairs, rejected).without(at),
+    not_rejected(pairs, rejected + [not_rejected(pairs, rejected)[at]]),
+    not_rejected(pairs, rejected).without(at),
   )
 
-  kept = without(pairs, rejected)
+  kept = not_rejected(pairs, rejected)
   filter_twice(pairs, rejected, kept[at])
 }
 
 proof fn filter_twice(pairs: [Pair], rejected: [Pair], next: Pair) {
   claim identical(
-    without(pairs, rejected + [next]),
-    without(pairs, rejected).filter(pair => pair.id != next.id),
+    not_rejected(pairs, rejected + [next]),
+    not_rejected(pairs, rejected).filter(pair => pair.id != next.id),
   )
 }

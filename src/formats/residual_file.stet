@@ -8,10 +8,10 @@ import ../fitting/residuals { Residual }
 pub fn encode(outcome: Outcome) -> Text {
   // Below the header is a line for each row of each table, in order, and nothing else.
   claim result.bytes
-    == line_of(["id", "use", "dx", "dy", "dz", "length", "outlier"])
-      + lines_of(outcome.fitted.residuals, "fit")
-      + lines_of(outcome.rejected, "rejected")
-      + lines_of(outcome.checks, "check")
+    == csv_row(["id", "use", "dx", "dy", "dz", "length", "outlier"])
+      + csv_rows(outcome.fitted.residuals, "fit")
+      + csv_rows(outcome.rejected, "rejected")
+      + csv_rows(outcome.checks, "check")
 
   var out = csv.Writer.for_programs(',', line_ending: :lf)
   out.write_row(["id", "use", "dx", "dy", "dz", "length", "outlier"])
@@ -24,7 +24,7 @@ pub fn encode(outcome: Outcome) -> Text {
 fn write_table(edit out: csv.Writer, residuals: [Residual], use: Str) {
   proved require is_plain(out)
   claim is_plain(out)
-  claim out.pending_text() == (old out).pending_text() + lines_of(residuals, use)
+  claim out.pending_text() == (old out).pending_text() + csv_rows(residuals, use)
 
   for residual in residuals {
     out.write_row([
@@ -44,11 +44,11 @@ spec fn is_plain(out: csv.Writer) -> Bool {
   not out.escapes_formulas() and out.separator_byte() == ',' and out.row_ending() == :lf
 }
 
-spec fn line_of(cells: [Text]) -> [u8] { csv.format_row(cells, cells.size, ',') + "\n".bytes }
+spec fn csv_row(cells: [Text]) -> [u8] { csv.format_row(cells, cells.size, ',') + "\n".bytes }
 
-spec fn lines_of(residuals: [Residual], use: Str) -> [u8] {
+spec fn csv_rows(residuals: [Residual], use: Str) -> [u8] {
   residuals.flat_map(row => {
     flag = if row.is_outlier { "yes" } else { "no" }
-    line_of([row.id, use, "{row.x}", "{row.y}", "{row.z}", "{row.length}", flag])
+    csv_row([row.id, use, "{row.x}", "{row.y}", "{row.z}", "{row.length}", flag])
   })
 }
