@@ -59,7 +59,8 @@ fn Drawn.pair(self, id: Str) -> Pair {
   Pair { id, source, target: source + vec3(100.0, -50.0, 25.0) + error }
 }
 
-// The ticket's rule, with a whole fit for each trial. Returns the last fit and the rejected ids.
+// The rule for --reject, as README.md gives it under "Leaving stations out", with a whole fit for
+// each trial. Returns the last fit and the rejected ids.
 fn model(first: [Pair], convention: Convention, threshold: Distance) -> (Fit, List<Text>) {
   var rejected = List<Text>()
   loop {

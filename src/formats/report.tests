@@ -1,8 +1,5 @@
 import ../datum/parameters { Rotation, Shift }
-
-fn residual_named(id: Str) -> Residual {
-  Residual { id, x: 0.003, y: -0.004, z: 0, length: 0.005, is_outlier: false }
-}
+import ./sample_residuals { DrawnRow, residual_named }
 
 test "one long id doesn't widen every row" {
   long_id = "L".repeat(1000)
@@ -15,20 +12,6 @@ test "one long id doesn't widen every row" {
   ]
 }
 
-// The numbers are in tenths of a millimetre.
-data DrawnRow { id_length: u8, parts: [i16; 3], length: u16, is_outlier: Bool }
-
-fn DrawnRow.residual(self) -> Residual {
-  Residual {
-    id: "Å" + "n".repeat(Int(@id_length)),
-    x: Distance.units(Int(@parts[0])),
-    y: Distance.units(Int(@parts[1])),
-    z: Distance.units(Int(@parts[2])),
-    length: Distance.units(Int(@length)),
-    is_outlier: @is_outlier,
-  }
-}
-
 test "each station has a row with its own numbers, whose size doesn't grow with other ids" (
   drawn: List<DrawnRow>,
 ) {
@@ -36,11 +19,16 @@ test "each station has a row with its own numbers, whose size doesn't grow with 
   text = residual_table(residuals)
   lines = text.lines()
   expect lines.size == residuals.size + 1
+
+  // Apart from its id, a row has up to 40 columns of padding, four numbers and a flag.
+  cells = residuals.flat_map(row => [row.x, row.y, row.z, row.length].map(number => "{number}"))
+  widest_number = cells.map(cell => cell.size).max() else return
+  room = 40 + 4 * (widest_number + 2) + "  OUTLIER".size
   for i, residual in residuals {
     flag = if residual.is_outlier { " OUTLIER" } else { "" }
     expect lines[i + 1].words().list().join(" ")
       == "{residual.id} {residual.x} {residual.y} {residual.z} {residual.length}{flag}"
-    expect lines[i + 1].size <= residual.id.size + 100
+    expect lines[i + 1].size <= residual.id.size + room
   }
 }
 

@@ -2,9 +2,9 @@ import vectors { vec3 }
 import ../datum/parameters { Parameters, Rotation, Shift }
 import ../datum/stations { Stations }
 import ../fitting/fit { Fit }
-import ../fitting/residuals { Distance }
 import ./coordinate_file
 import ./report
+import ./sample_residuals { DrawnRow, residual_named }
 
 fn outcome_of(
   fitted: [Residual],
@@ -26,10 +26,6 @@ fn outcome_of(
     checks,
     check_rms: if checks.is_empty() { none } else { 0 },
   }
-}
-
-fn residual_named(id: Str, is_outlier: Bool = false) -> Residual {
-  Residual { id, x: 0.003, y: -0.004, z: 0, length: 0.005, is_outlier }
 }
 
 test "the fitted stations come first, then the rejected ones and the checks, each in its order" {
@@ -57,22 +53,6 @@ test "an id is quoted as it is in a coordinate file" {
   quoted = copy coordinate_file.encode(positions).lines()[1].cut_text(",0.000000").0
   expect encode(outcome_of([residual_named(id)], [], [])).lines()[1]
     == "{quoted},fit,0.0030,-0.0040,0.0000,0.0050,no"
-}
-
-const id_pieces: List<Text> = ["A", "Å", ",", `"`, "a b", "-1", "=", "OUTLIER", "W".repeat(41)]
-
-// The numbers are in tenths of a millimetre.
-data DrawnRow { pieces: [u8; 2], parts: [i32; 3], length: u32, is_outlier: Bool }
-
-fn DrawnRow.residual(self) -> Residual {
-  Residual {
-    id: @pieces.map(piece => id_pieces[Int(piece) % id_pieces.size]).join(""),
-    x: Distance.units(Int(@parts[0])),
-    y: Distance.units(Int(@parts[1])),
-    z: Distance.units(Int(@parts[2])),
-    length: Distance.units(Int(@length)),
-    is_outlier: @is_outlier,
-  }
 }
 
 // Copies the rows out of a printed report, as a person would.
