@@ -41,6 +41,35 @@ fn with_tool(scene: fn()) {
   )
 }
 
+// The command line of a fit, which by default is of the examples.
+fn fit_arguments(
+  options: Str = "",
+  files: Str = "local.csv national.csv",
+  convention: Str = "position-vector",
+  out: Str = "new",
+) -> Text {
+  "fit {files} --convention {convention} --out {out} {options}"
+}
+
+// Fits two files that have these rows below their headers.
+fn fit_rows(
+  source: Str,
+  target: Str,
+  options: Str = "",
+  convention: Str = "position-vector",
+) -> CommandResult {
+  write_file("a", "id,x,y,z\n{source}")
+  write_file("b", "id,x,y,z\n{target}")
+  run_command(fit_arguments(options, files: "a b", convention: convention))
+}
+
+fn written_record() -> Parameters {
+  parameter_file.decode(scenarios.read_file("new") else panic("it was written"))
+}
+
+const plain_shift_file = `{"convention":"position-vector","tx_m":100,"ty_m":-50,"tz_m":25,`
+  + `"rx_uas":0,"ry_uas":0,"rz_uas":0,"scale_ppb":0}`
+
 fn refused(exit_code: u8, message: Str) -> CommandResult {
   CommandResult { exit_code, stderr: "datumfit: {message}\n" }
 }
@@ -83,20 +112,16 @@ const example_report = """
 
   """
 
-const fit_example = "fit local.csv national.csv --out new"
-
 test "fit reports the stations, the parameters and the residuals, and writes the file"
     with scenarios {
   with_tool(() => {
-    expect run_command("{fit_example} --convention position-vector")
-      == CommandResult { stdout: example_report }
-    expect parameter_file.decode(scenarios.read_file("new") else panic("it was written"))
-      == Parameters {
-        convention: :position_vector,
-        shift: parameters.Shift { x: 446.267830, y: -124.767606, z: 541.208623 },
-        rotation: parameters.Rotation { x: 166_501, y: 234_438, z: 844_172 },
-        scale: -20_365,
-      }
+    expect run_command(fit_arguments()) == CommandResult { stdout: example_report }
+    expect written_record() == Parameters {
+      convention: :position_vector,
+      shift: parameters.Shift { x: 446.267830, y: -124.767606, z: 541.208623 },
+      rotation: parameters.Rotation { x: 166_501, y: 234_438, z: 844_172 },
+      scale: -20_365,
+    }
   })
 }
 
@@ -107,9 +132,9 @@ test "the other convention changes only the rotations' signs, as convert does" w
       .replace(" 0.166501", "-0.166501")
       .replace(" 0.234438", "-0.234438")
       .replace(" 0.844172", "-0.844172")
-    expect run_command("{fit_example} --convention coordinate-frame").stdout == expected
+    expect run_command(fit_arguments(convention: "coordinate-frame")).stdout == expected
     converted = run_command("convert new --to position-vector").stdout
-    expect run_command("{fit_example} --convention position-vector").exit_code == 0
+    expect run_command(fit_arguments()).exit_code == 0
     expect scenarios.read_file("new") == converted
   })
 }
@@ -117,8 +142,7 @@ test "the other convention changes only the rotations' signs, as convert does" w
 test "the threshold decides which stations are flagged" with scenarios {
   (threshold, expected) = each(("0.1053", ""), ("0.1052", "MILL"), ("0.0203", "FORD KNOLL MILL"))
   with_tool(() => {
-    printed =
-      run_command("{fit_example} --convention position-vector --threshold {threshold}").stdout
+    printed = run_command(fit_arguments("--threshold {threshold}")).stdout
     flagged = printed.lines().filter(line => line.ends_with("OUTLIER"))
     expect flagged.map(line => Text(line.cut(' ').0)).join(" ") == expected
     expect printed.contains("Outliers past {threshold} m: {flagged.size}\n")
@@ -127,17 +151,18 @@ test "the threshold decides which stations are flagged" with scenarios {
 
 test "fit needs a convention, and a threshold that isn't negative" with scenarios {
   with_tool(() => {
-    expect run_command(fit_example) == refused(2, "--convention is needed (see --help)")
-    expect run_command("{fit_example} --convention position-vector --threshold -1")
+    expect run_command("fit local.csv national.csv --out new")
+      == refused(2, "--convention is needed (see --help)")
+    expect run_command(fit_arguments("--threshold -1"))
       == refused(2, "--threshold must be at least 0 (see --help)")
   })
 }
 
 test "a threshold isn't rounded, and an option can't be given twice" with scenarios {
   with_tool(() => {
-    expect run_command("{fit_example} --convention position-vector --threshold 0.00005")
+    expect run_command(fit_arguments("--threshold 0.00005"))
       == refused(2, "--threshold has to be a number with at most 4 decimal places (see --help)")
-    expect run_command("{fit_example} --convention position-vector --convention coordinate-frame")
+    expect run_command(fit_arguments("--convention coordinate-frame"))
       == refused(2, "--convention was given twice (see --help)")
     expect scenarios.read_file("new") is none
   })
@@ -146,16 +171,14 @@ test "a threshold isn't rounded, and an option can't be given twice" with scenar
 test "a refused fit still lists the unmatched ids, and leaves the old file" with scenarios {
   with_tool(() => {
     write_file("new", "an earlier result")
-    write_file("a", "id,x,y,z\nA,0,0,0\nB,1,1,1\nC,3,3,3\nD,0,5,0\n")
-    write_file("b", "id,x,y,z\nA,0,0,0\nB,1,1,1\nc,3,3,3\n")
-    expect run_command("fit a b --convention position-vector --out new") == CommandResult {
+    source = "A,0,0,0\nB,1,1,1\nC,3,3,3\nD,0,5,0\n"
+    expect fit_rows(source, "A,0,0,0\nB,1,1,1\nc,3,3,3\n") == CommandResult {
       ..refused(1, "the fit needs at least 3 stations that are in both files"),
       stdout: "Stations in both files: 2\nOnly in the source file: 2\n  C\n  D\nOnly in the target file: 1\n  c\n",
     }
 
     // D is off the line, but it isn't in both files.
-    write_file("b", "id,x,y,z\nA,0,0,0\nB,1,1,1\nC,3,3,3\n")
-    expect run_command("fit a b --convention position-vector --out new") == CommandResult {
+    expect fit_rows(source, "A,0,0,0\nB,1,1,1\nC,3,3,3\n") == CommandResult {
       ..refused(1, on_one_line("source", "from A to C, 5 m apart")),
       stdout: "Stations in both files: 3\nOnly in the source file: 1\n  D\nOnly in the target file: 0\n",
     }
@@ -167,7 +190,7 @@ test "a refused fit still lists the unmatched ids, and leaves the old file" with
 test "ids that differ in case or by a leading zero don't match" with scenarios {
   target = corners_target.replace("C,", "c,").replace("D,", "0D,")
   with_tool(() => {
-    expect fit_rows(corners_source, target, "") == CommandResult {
+    expect fit_rows(corners_source, target) == CommandResult {
       ..refused(1, "the fit needs at least 3 stations that are in both files"),
       stdout: "Stations in both files: 2\nOnly in the source file: 2\n  C\n  D\n"
         + "Only in the target file: 2\n  c\n  0D\n",
@@ -181,23 +204,19 @@ fn all_matched(count: Int) -> Text {
 
 test "a straight line that's given to the centimetre is refused" with scenarios {
   source = """
-    id,x,y,z
     A,3934391.93,-68675.07,5002842.75
     B,3934250.09,-68424.55,5002957.74
     C,3934099.09,-68157.88,5003080.15
     D,3933934.37,-67866.96,5003213.68
     """
   target = """
-    id,x,y,z
     A,3934491.94,-68725.07,5002867.75
     B,3934350.09,-68474.56,5002982.74
     C,3934199.09,-68207.88,5003105.15
     D,3934034.37,-67916.96,5003238.69
     """
   with_tool(() => {
-    write_file("a", source)
-    write_file("b", target)
-    expect run_command("fit a b --convention position-vector --out new") == CommandResult {
+    expect fit_rows(source, target) == CommandResult {
       ..refused(1, on_one_line("source", "from A to D, 1000 m apart")),
       stdout: all_matched(4),
     }
@@ -209,14 +228,15 @@ test "a straight line that's given to the centimetre is refused" with scenarios 
 // Three stations along y. The middle one is `offset` metres off the line through the others.
 fn three_stations(start: [F64; 3], length: F64, offset: F64) -> Text {
   [x, y, z] = start
-  "id,x,y,z\nA,{x},{y},{z}\nB,{x},{y + length / 2.0},{z + offset}\nC,{x},{y + length},{z}\n"
+  "A,{x},{y},{z}\nB,{x},{y + length / 2.0},{z + offset}\nC,{x},{y + length},{z}\n"
 }
 
 // Fits two such files, which differ by a plain shift.
 fn fit_three_stations(length: F64, source_offset: F64, target_offset: F64) -> CommandResult {
-  write_file("a", three_stations([3900000.0, -100000.0, 5000000.0], length, source_offset))
-  write_file("b", three_stations([3900100.0, -100050.0, 5000025.0], length, target_offset))
-  run_command("fit a b --convention position-vector --out new")
+  fit_rows(
+    three_stations([3900000.0, -100000.0, 5000000.0], length, source_offset),
+    three_stations([3900100.0, -100050.0, 5000025.0], length, target_offset),
+  )
 }
 
 test "stations just within the limit of a line are refused, in either file" with scenarios {
@@ -266,11 +286,9 @@ test "stations near a line get the same answer, in whatever order either file li
   (source_order, target_order) =
     (each([0, 1, 3, 2], [3, 2, 1, 0]), each([0, 1, 2, 3], [1, 3, 0, 2]))
   with_tool(() => {
-    write_file("listed", "id,x,y,z\n" + rows.join("\n"))
-    write_file("a", "id,x,y,z\n" + source_order.map(i => rows[i]).join("\n"))
-    write_file("b", "id,x,y,z\n" + target_order.map(i => rows[i]).join("\n"))
-    as_listed = run_command("fit listed listed --convention position-vector --out new")
-    reordered = run_command("fit a b --convention position-vector --out new")
+    as_listed = fit_rows(rows.join("\n"), rows.join("\n"))
+    reordered =
+      fit_rows(source_order.map(i => rows[i]).join("\n"), target_order.map(i => rows[i]).join("\n"))
 
     // The ends are the same two stations, but are named in the source's order.
     ends = if source_order[0] == 0 { "A to D" } else { "D to A" }
@@ -298,17 +316,6 @@ const corners_target = """
 
 const corners_report: Text =
   plain_shift_report.replace("\n\nRMS", "\nD   0.0000  0.0000  0.0000  0.0000\n\nRMS")
-
-// Fits two files that have these rows below their headers.
-fn fit_rows(source: Str, target: Str, options: Str) -> CommandResult {
-  write_file("a", "id,x,y,z\n{source}")
-  write_file("b", "id,x,y,z\n{target}")
-  run_command("fit a b --convention position-vector --out new {options}")
-}
-
-fn written_record() -> Parameters {
-  parameter_file.decode(scenarios.read_file("new") else panic("it was written"))
-}
 
 test "check stations are reported apart, in the source's order, and may be flagged" with scenarios {
   source = corners_source
@@ -351,8 +358,7 @@ test "a check id that isn't in both files, or is given twice, is a bad command l
     ("--check MILL --check TOR --check MILL", "--check MILL was given twice (see --help)"),
   )
   with_tool(() => {
-    expect run_command("{fit_example} --convention position-vector {options}")
-      == refused(2, message)
+    expect run_command(fit_arguments(options)) == refused(2, message)
     expect scenarios.read_file("new") is none
   })
 }
@@ -421,7 +427,7 @@ const example_without_mill = """
 
 test "--reject takes the blunder out of the example" with scenarios {
   with_tool(() => {
-    expect run_command("{fit_example} --convention position-vector --reject")
+    expect run_command(fit_arguments("--reject"))
       == CommandResult { stdout: example_report.cut_text("\nParameters").0 + example_without_mill }
     expect written_record() == Parameters {
       convention: :position_vector,
@@ -452,7 +458,6 @@ test "--reject finds a blunder that doesn't have the longest residual" with scen
 test "rejected stations come in their order, before the checks, which are never rejected"
     with scenarios {
   source = """
-    id,x,y,z
     A,3899200,-101000,5000600
     B,3899200,-99000,5000600
     Q,3900000,-97000,5000000
@@ -463,7 +468,6 @@ test "rejected stations come in their order, before the checks, which are never 
     K,3900400,-99500,4999700
     """
   target = """
-    id,x,y,z
     A,3899300,-101050,5000625
     B,3899300,-99050,5000625
     Q,3900100,-97049.5,5000025
@@ -491,10 +495,7 @@ test "rejected stations come in their order, before the checks, which are never 
 
     """
   with_tool(() => {
-    write_file("a", source)
-    write_file("b", target)
-    options = "--threshold 0.02 --check K --reject"
-    expect run_command("fit a b --convention coordinate-frame --out new {options}")
+    expect fit_rows(source, target, "--threshold 0.02 --check K --reject", "coordinate-frame")
       == CommandResult { stdout: all_matched(8) + fitted + left_out }
     expect written_record()
       == parameter_file.decode(plain_shift_file).in_convention(:coordinate_frame)
@@ -685,19 +686,18 @@ const example_residuals = """
 
   """
 
-const plain_fit: Text = "{fit_example} --convention position-vector"
-
 test "--residuals replaces its file with the report's table" with scenarios {
   with_tool(() => {
     write_file("r.csv", "from an earlier run\n".repeat(100))
-    expect run_command("{plain_fit} --residuals r.csv") == CommandResult { stdout: example_report }
+    expect run_command(fit_arguments("--residuals r.csv"))
+      == CommandResult { stdout: example_report }
     expect scenarios.read_file("r.csv") == example_residuals
   })
 }
 
 test "--residuals /dev/stdout prints them straight after the report" with scenarios {
   with_tool(() => {
-    expect run_command("{plain_fit} --residuals /dev/stdout")
+    expect run_command(fit_arguments("--residuals /dev/stdout"))
       == CommandResult { stdout: example_report + example_residuals }
   })
 }
@@ -714,7 +714,7 @@ test "the saved residuals have the rejected and check stations too" with scenari
     TOR,check,-0.0087,-0.0040,0.0011,0.0096,no
 
     """
-  command = "{fit_example} --convention coordinate-frame --check TOR --reject"
+  command = fit_arguments("--check TOR --reject", convention: "coordinate-frame")
   with_tool(() => {
     expect run_command("{command} --residuals /dev/stdout")
       == CommandResult { stdout: run_command(command).stdout + expected }
@@ -739,7 +739,7 @@ test "an id with a space, a comma or a quote stays in its column" with scenarios
     `"Mill, north",check,-0.0061,0.1239,0.0001,0.1240,yes`,
     "SPIRE,check,0.0059,-0.0064,-0.0037,0.0095,no",
   ]
-  command = "{plain_fit} --check SPIRE --check 'Mill, north'"
+  command = fit_arguments("--check SPIRE --check 'Mill, north'")
   with_tool(() => {
     write_file("local.csv", with_awkward_ids(local_file))
     write_file("national.csv", with_awkward_ids(national_file))
@@ -751,29 +751,29 @@ test "an id with a space, a comma or a quote stays in its column" with scenarios
 test "--residuals changes neither the report nor the parameter file" with scenarios {
   options = each("", "--reject", "--check MILL", "--check TOR --reject", "--threshold 0")
   with_tool(() => {
-    without = run_command("{plain_fit} {options}")
+    without = run_command(fit_arguments(options))
     expect without.exit_code == 0
     written = scenarios.read_file("new")
     write_file("new", "an earlier result")
-    expect run_command("{plain_fit} {options} --residuals r.csv") == without
+    expect run_command(fit_arguments("{options} --residuals r.csv")) == without
     expect scenarios.read_file("new") == written
   })
 }
 
 test "a refused fit prints no residuals" with scenarios {
   with_tool(() => {
-    expect run_command("{plain_fit} --reject --threshold 0 --residuals /dev/stdout")
+    expect run_command(fit_arguments("--reject --threshold 0 --residuals /dev/stdout"))
       == CommandResult { ..too_many_outliers(7), stdout: example_report.cut_text("\nParameters").0 }
   })
 }
 
 test "a refused fit, or bad input, leaves the old residuals" with scenarios {
   (command, exit_code): (Text, u8) = each(
-    ("{plain_fit} --reject --threshold 0", 1),
-    ("fit local.csv wgs72.csv --convention position-vector --out new", 1),
-    ("fit local.csv pv.json --convention position-vector --out new", 2),
-    ("fit local.csv national.csv --convention position-vector --out local.csv", 2),
-    ("{plain_fit} --check OLD7", 2),
+    (fit_arguments("--reject --threshold 0"), 1),
+    (fit_arguments(files: "local.csv wgs72.csv"), 1),
+    (fit_arguments(files: "local.csv pv.json"), 2),
+    (fit_arguments(out: "local.csv"), 2),
+    (fit_arguments("--check OLD7"), 2),
   )
   with_tool(() => {
     write_file("r.csv", "an earlier result")
@@ -787,7 +787,7 @@ test "if the residuals can't be written, the parameter file isn't either" with s
   (path, reason) =
     each(("nowhere/r.csv", "no such file or folder"), ("pv.json/r.csv", "it isn't a folder"))
   with_tool(() => {
-    expect run_command("{plain_fit} --residuals {path}") == CommandResult {
+    expect run_command(fit_arguments("--residuals {path}")) == CommandResult {
       ..refused(3, "couldn't write the output: {path}: {reason}"),
       stdout: example_report,
     }
@@ -799,7 +799,7 @@ test "if the residuals can't be written, the parameter file isn't either" with s
 
 test "the residuals stay saved if the parameter file can't be written" with scenarios {
   with_tool(() => {
-    result = run_command("{Writer.fit.arguments} --out nowhere/new --residuals r.csv")
+    result = run_command(fit_arguments("--residuals r.csv", out: "nowhere/new"))
     expect result.exit_code == 3
     expect scenarios.read_file("r.csv") == example_residuals
   })
@@ -807,7 +807,7 @@ test "the residuals stay saved if the parameter file can't be written" with scen
 
 test "--residuals can't be given twice" with scenarios {
   with_tool(() => {
-    expect run_command("{plain_fit} --residuals r.csv --residuals s.csv")
+    expect run_command(fit_arguments("--residuals r.csv --residuals s.csv"))
       == refused(2, "--residuals was given twice (see --help)")
     expect ["r.csv", "s.csv", "new"].all(name => scenarios.read_file(name) is none)
   })
@@ -817,7 +817,7 @@ test "--residuals doesn't overwrite an input" with scenarios {
   input = each("local.csv", "national.csv")
   with_tool(() => {
     before = scenarios.read_file(input)
-    expect run_command("{plain_fit} --residuals ./{input}")
+    expect run_command(fit_arguments("--residuals ./{input}"))
       == refused(2, "--residuals would overwrite the input {input}")
     expect scenarios.read_file(input) == before
     expect scenarios.read_file("new") is none
@@ -829,7 +829,7 @@ test "the residuals and the parameters can't go to one file, whether or not it e
   (out, prefix) = (each("new", "cf.json"), each("", "./"))
   with_tool(() => {
     before = scenarios.read_file(out)
-    expect run_command("{Writer.fit.arguments} --out {out} --residuals {prefix}{out}")
+    expect run_command(fit_arguments("--residuals {prefix}{out}", out: out))
       == refused(2, "--out and --residuals name the same file, so it can't write both")
     expect scenarios.read_file(out) == before
   })
@@ -837,9 +837,9 @@ test "the residuals and the parameters can't go to one file, whether or not it e
 
 test "standard output can take the residuals and then the parameters" with scenarios {
   with_tool(() => {
-    expect run_command(plain_fit).exit_code == 0
+    expect run_command(fit_arguments()).exit_code == 0
     written = scenarios.read_file("new") else panic("it was written")
-    expect run_command("{Writer.fit.arguments} --out /dev/stdout --residuals /dev/stdout")
+    expect run_command(fit_arguments("--residuals /dev/stdout", out: "/dev/stdout"))
       == CommandResult { stdout: example_report + example_residuals + written }
   })
 }
@@ -847,9 +847,9 @@ test "standard output can take the residuals and then the parameters" with scena
 test "whatever fails, the residuals are the old file or the new one" with scenarios {
   with_tool(() => {
     // The two files aren't replaced together, so the parameter file is already the new one.
-    expect run_command(plain_fit).exit_code == 0
+    expect run_command(fit_arguments()).exit_code == 0
     write_file("r.csv", "an earlier result")
-    check_all_or_nothing("{plain_fit} --residuals r.csv")
+    check_all_or_nothing(fit_arguments("--residuals r.csv"))
   })
 }
 
@@ -857,8 +857,8 @@ test "two fits that save their residuals in one file act as if one ran after the
     with scenarios {
   with_tool(() => {
     check_concurrent(
-      "{plain_fit} --residuals r.csv",
-      "{Writer.fit.arguments} --out other --reject --residuals r.csv",
+      fit_arguments("--residuals r.csv"),
+      fit_arguments("--reject --residuals r.csv", out: "other"),
     )
   })
 }
@@ -976,9 +976,6 @@ test "apply writes nothing unless it can move every station" with scenarios {
   })
 }
 
-const plain_shift_file = `{"convention":"position-vector","tx_m":100,"ty_m":-50,"tz_m":25,`
-  + `"rx_uas":0,"ry_uas":0,"rz_uas":0,"scale_ppb":0}`
-
 test "ditto marks refuse the file, and don't hide the stations between them" with scenarios {
   marks = """
     id,x,y,z,note
@@ -989,11 +986,11 @@ test "ditto marks refuse the file, and don't hide the stations between them" wit
     E,3901000,-101000,5001000,rivet
 
     """
-  command = each(
+  command: Text = each(
     "apply shift.json marks.csv",
     "apply shift.json marks.csv --out new",
-    "fit marks.csv local.csv --convention position-vector --out new",
-    "fit local.csv marks.csv --convention position-vector --out new",
+    fit_arguments(files: "marks.csv local.csv"),
+    fit_arguments(files: "local.csv marks.csv"),
   )
   with_tool(() => {
     write_file("shift.json", plain_shift_file)
@@ -1016,7 +1013,7 @@ test "a spreadsheet's note of two lines is refused" with scenarios {
   with_tool(() => {
     write_file("a", source)
     write_file("b", target)
-    expect run_command("fit a b --convention position-vector --out new")
+    expect run_command(fit_arguments(files: "a b"))
       == refused(2, "b: line 4: a quote isn't closed on this line")
   })
 }
@@ -1047,16 +1044,24 @@ test "apply and fit warn of a rotation that the small-angle formula gets wrong" 
     write_file("large.json", position_vector_file.replace("554000", "10000000"))
     expect run_command("apply large.json local.csv --out turned.csv")
       == CommandResult { stderr: ten_arcsecond_warning }
-    fitted = run_command("fit local.csv turned.csv --convention position-vector --out new")
+    fitted = run_command(fit_arguments(files: "local.csv turned.csv"))
     expect fitted.exit_code == 0 and fitted.stderr == ten_arcsecond_warning
   })
 }
 
-// Every command that writes a file, without its --out.
-table Writer | arguments: Str                          | inputs: [Str] {
-  fit        | "fit local.csv national.csv --convention position-vector" | ["local.csv", "national.csv"]
-  apply      | "apply pv.json wgs72.csv"               | ["pv.json", "wgs72.csv"]
-  convert    | "convert pv.json --to coordinate-frame" | ["pv.json"]
+// Every command that writes a file.
+table Writer | inputs: [Str] {
+  fit        | ["local.csv", "national.csv"]
+  apply      | ["pv.json", "wgs72.csv"]
+  convert    | ["pv.json"]
+}
+
+fn Writer.arguments(self, out: Str) -> Text {
+  match self {
+    :fit => fit_arguments(out: out)
+    :apply => "apply pv.json wgs72.csv --out {out}"
+    :convert => "convert pv.json --to coordinate-frame --out {out}"
+  }
 }
 
 test "no command overwrites one of its inputs" with scenarios {
@@ -1064,7 +1069,7 @@ test "no command overwrites one of its inputs" with scenarios {
   with_tool(() => {
     for input in writer.inputs {
       before = scenarios.read_file(input)
-      expect run_command("{writer.arguments} --out ./{input}")
+      expect run_command(writer.arguments(out: "./{input}"))
         == refused(2, "--out would overwrite the input {input}")
       expect scenarios.read_file(input) == before
     }
@@ -1083,7 +1088,7 @@ test "a file whose name is only like standard output's is saved" with scenarios 
 test "a file that can't be written is reported" with scenarios {
   writer = each(Writer.all)
   with_tool(() => {
-    result = run_command("{writer.arguments} --out nowhere/new")
+    result = run_command(writer.arguments(out: "nowhere/new"))
     expect result.exit_code == 3
     expect result.stderr
       == "datumfit: couldn't write the output: nowhere/new: no such file or folder\n"
@@ -1096,7 +1101,7 @@ test "an output that the user may not look at is a failed write, and not a bad i
   with_tool(() => {
     write_file("theirs/new", "an earlier result")
     scenarios.main_host().edit_disk(disk => { disk.denied = ["theirs/new"] })
-    result = run_command("{writer.arguments} --out theirs/new")
+    result = run_command(writer.arguments(out: "theirs/new"))
     expect (result.exit_code, result.stderr)
       == (3, "datumfit: couldn't write the output: theirs/new: access is denied\n")
   })
@@ -1107,7 +1112,7 @@ test "an input that the user may not look at is a bad input" with scenarios {
   with_tool(() => {
     for input in writer.inputs {
       scenarios.main_host().edit_disk(disk => { disk.denied = [Text(input)] })
-      expect run_command("{writer.arguments} --out new") == refused(2, "{input}: access is denied")
+      expect run_command(writer.arguments(out: "new")) == refused(2, "{input}: access is denied")
     }
   })
 }
@@ -1116,16 +1121,13 @@ test "whatever fails, the output is the old file or the new one" with scenarios 
   writer = each(Writer.all)
   with_tool(() => {
     write_file("new", "an earlier result")
-    check_all_or_nothing("{writer.arguments} --out new")
+    check_all_or_nothing(writer.arguments(out: "new"))
   })
 }
 
 test "two commands that write one file act as if one ran after the other" with scenarios {
   writer = each(Writer.all)
   with_tool(() => {
-    check_concurrent(
-      "{writer.arguments} --out new",
-      "convert pv.json --to position-vector --out new",
-    )
+    check_concurrent(writer.arguments(out: "new"), "convert pv.json --to position-vector --out new")
   })
 }
