@@ -5,29 +5,16 @@ Each result is compared with a plain fit of files from which the stations were d
 residual with what `apply` gives. The file that --residuals saves is compared with the report.
 """
 import math
-import os
 import random
-import subprocess
 import time
 
-
-def run(*arguments):
-    command = [os.environ["PROGRAM"], *arguments]
-    return subprocess.run(command, check=True, stdout=subprocess.PIPE, text=True).stdout
-
-
-def write(path, stations, deleted):
-    with open(path, "w") as file:
-        file.write("id,x,y,z\n")
-        for name, position in stations.items():
-            if name not in deleted:
-                file.write(name + "".join(f",{value:.3f}" for value in position) + "\n")
+from helpers import run, write_stations
 
 
 def fit(source, target, deleted, options):
     """Returns the report's paragraphs, the parameter file and the time that the run took."""
-    write("source.csv", source, deleted)
-    write("target.csv", target, deleted)
+    for path, stations in ("source.csv", source), ("target.csv", target):
+        write_stations(path, {name: stations[name] for name in stations if name not in deleted})
     start = time.monotonic()
     files = ("source.csv", "target.csv", "--out", "p.json")
     report = run("fit", *files, "--convention", "coordinate-frame", *options)

@@ -6,17 +6,12 @@ arithmetic. The rotations here are about 1", where the two formulas agree to 0.1
 """
 import json
 import math
-import os
 import random
-import subprocess
 from fractions import Fraction
 
+from helpers import run, write_stations
+
 RADIANS_PER_MICROARCSECOND = math.pi / 648e9
-
-
-def run(*arguments):
-    command = [os.environ["PROGRAM"], *arguments]
-    return subprocess.run(command, check=True, stdout=subprocess.PIPE, text=True).stdout
 
 
 def design(x, y, z):
@@ -44,11 +39,8 @@ def reference_fit(source, target):
     return [float(row[7]) for row in normal]
 
 
-def write(path, stations):
-    with open(path, "w") as file:
-        file.write("id,x,y,z\n")
-        for name, millimetres in stations.items():
-            file.write(name + "".join(f",{value / 1000:.3f}" for value in millimetres) + "\n")
+def in_metres(stations):
+    return {name: [value / 1000 for value in position] for name, position in stations.items()}
 
 
 def check(count):
@@ -62,8 +54,8 @@ def check(count):
         name: [round(value + rng.gauss(0, 20)) for value in moved(source[name], truth)]
         for name in reversed(source)
     }
-    write("source.csv", {**source, "lost": (1, 2, 3)})
-    write("target.csv", {"new": (4, 5, 6), **target})
+    write_stations("source.csv", in_metres({**source, "lost": (1, 2, 3)}))
+    write_stations("target.csv", in_metres({"new": (4, 5, 6), **target}))
     expected = reference_fit(source, target)
 
     for convention, sign in (("position-vector", 1), ("coordinate-frame", -1)):
