@@ -12,14 +12,17 @@ EARLIER = b"from an earlier job\n"
 
 
 def fit(residuals, out, source="few.csv", target=None, stdout=subprocess.PIPE, **options):
-    files = (source, target or source, "--residuals", residuals, "--out", out)
+    """Leaves out --residuals if that's None."""
+    files = [source, target or source, "--out", out]
+    if residuals is not None:
+        files += ["--residuals", residuals]
     command = [os.environ["PROGRAM"], "fit", *files, "--convention", "position-vector"]
     return subprocess.run(command, stdout=stdout, timeout=30, **options)
 
 
 def outputs_of(stations):
     """Returns the report, the residuals and the parameters, from a run that keeps them apart."""
-    report = fit("plain.csv", "plain.json", stations).stdout
+    report = fit("plain.csv", "plain.json", stations, check=True).stdout
     return report, Path("plain.csv").read_bytes(), Path("plain.json").read_bytes()
 
 
@@ -54,8 +57,24 @@ def check_streams():
         for path in {"job.txt", errors} - {"joined"}:
             assert Path(path).read_bytes() == expected[path], case
 
+    # Each name works when standard output is a pipe, too.
+    for name in stdout_names:
+        assert fit(name, name, check=True).stdout == REPORT + RESIDUALS + PARAMETERS, name
 
-def check_files():
+
+def check_other_descriptors():
+    """Either output can go to a pipe that the shell has opened, as with >(command)."""
+    for expected in RESIDUALS, PARAMETERS:
+        reader, writer = os.pipe()
+        name = f"/dev/fd/{writer}"
+        outputs = (name, "plain.json") if expected == RESIDUALS else ("plain.csv", name)
+        assert fit(*outputs, pass_fds=[writer], check=True).stdout == REPORT
+        os.close(writer)
+        with open(reader, "rb") as pipe:
+            assert pipe.read() == expected
+
+
+def check_report_file():
     os.link("job.txt", "job_twin")
     os.symlink("job.txt", "job_link")
     os.symlink("../job_link", "links/job")
@@ -75,11 +94,29 @@ def check_files():
             message = f"datumfit: {option} would replace the file that standard output goes to\n"
             assert Path("errors.txt").read_bytes() == start + message.encode(), case
 
-    # Nor does a saved file replace the other output, when that's sent to it through a stream.
+    assert redirected(None, "job.txt", "w", "errors.txt") == 2
+    assert Path("job.txt").read_bytes() == b""
+    assert b"--out would replace the file that standard output" in Path("errors.txt").read_bytes()
+
+
+def check_one_file():
+    """Neither output replaces the other."""
+    os.symlink("plain.json", "plain_link")
+    result = fit("plain_link", "plain.json", stderr=subprocess.PIPE)
+    assert result.returncode == 2 and b"name the same file" in result.stderr
+
+    # This link leads to nothing until the residuals have been saved.
+    os.symlink("later.csv", "later_link")
+    result = fit("later.csv", "later_link", stderr=subprocess.PIPE)
+    assert result.returncode == 3 and b"name the same file" in result.stderr
+    assert Path("later.csv").read_bytes() == RESIDUALS
+
+    # Here one of them gets to the file through a stream.
     for residuals, out in itertools.permutations(["errors.txt", "/dev/stderr"]):
         assert redirected(residuals, out, "w", "errors.txt") == 2
 
-    # A device isn't replaced, even if the report goes to it.
+    # A device isn't replaced, whether or not the report goes to it too.
+    assert redirected("/dev/null", "/dev/null", "w", "errors.txt") == 0
     assert fit("/dev/null", "/dev/null", stdout=subprocess.DEVNULL).returncode == 0
 
 
@@ -130,6 +167,8 @@ def check_pipes():
 Path("few.csv").write_text("id,x,y,z\nA,9,0,0\nB,0,9,0\nC,0,0,9\n")
 REPORT, RESIDUALS, PARAMETERS = outputs_of("few.csv")
 check_streams()
-check_files()
+check_other_descriptors()
+check_report_file()
+check_one_file()
 check_warning()
 check_pipes()
