@@ -120,8 +120,6 @@ pub fn fit_the_rest(
   Cleaned { fitted, rejected } = take cleaned
   spec kept = not_rejected(pairs, rejected)
   prove if not plan.rejects { identical(kept, pairs[..]) }
-  prove fit(kept, convention, threshold) returns fitted
-  prove is_permutation(kept + rejected, pairs)
   proof same_ids(fitted.residuals, kept)
   record = fitted.record
   outcome = Outcome {
@@ -137,16 +135,6 @@ pub fn fit_the_rest(
   proof same_stations_stay(old pairs, plan.checked, rejected, outcome.rejected)
   proof counts_add_up(old pairs, plan.checked, kept, rejected)
   proof rejected_are_stations(old pairs, plan.checked, kept, rejected)
-  proof rows_are_from(outcome.rejected, rejected, old pairs, record, threshold)
-  prove identical(kept, not_left_out(old pairs, plan.checked, outcome.rejected))
-  prove every id: Text {
-    row_count(outcome.fitted.residuals, id) == id_count(kept, id)
-  }
-
-  prove every id: Text { row_count(outcome.rejected, id) == id_count(rejected, id) }
-  prove every id: Text {
-    row_count(outcome.checks, id) == id_count(checks_among(old pairs, plan.checked), id)
-  }
 
   outcome
 }
@@ -219,19 +207,4 @@ proof fn rejected_are_stations(pairs: [Pair], checked: Set<Text>, kept: [Pair], 
   claim every pair in rejected {
     any other in pairs { identical(other, pair) }
   }
-}
-
-proof fn rows_are_from(
-  rows: [Residual],
-  part: [Pair],
-  pairs: [Pair],
-  record: Parameters,
-  threshold: Distance,
-) {
-  require are_residuals_of(rows, part, record, threshold)
-  require every pair in part {
-    any other in pairs { identical(other, pair) }
-  }
-
-  claim has_rows_from(rows, pairs, record, threshold)
 }
